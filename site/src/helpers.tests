@@ -1,0 +1,3 @@
+import ./point { Point, X, Y }
+
+pub fn at(x: X, y: Y) -> Point { Point { x, y } }
