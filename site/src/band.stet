@@ -1,5 +1,7 @@
 // The rubber band, which is the smallest convex outline around some pegs' centers.
-import ./point { Point, half_width, turn }
+import ./point { Point, half_length, half_width, turn }
+
+part band_proofs
 
 // A straight stretch of the band, from one peg to another.
 pub data Edge { from: Point, to: Point }
@@ -30,6 +32,8 @@ spec fn is_joined(edges: [Edge]) -> Bool {
 // Wraps the pegs as a person would: over the top from left to right, and then back underneath.
 pub fn Band.around(pegs: [Point]) -> Band {
   claim result.pegs == pegs
+  claim terminates
+  claim never panics
 
   leftmost = pegs.min_by(peg => progress(peg, :rightward)) else return Band { pegs, edges: [] }
   over = wrap(pegs, leftmost, :rightward)
@@ -44,6 +48,38 @@ pub fn Band.encloses(self, point: Point) -> Bool {
 
 pub fn Band.corners(self) -> List<Point> { @edges.map(edge => edge.from) }
 
+// One side of a straight line, with the line. Every convex shape is an overlap of these.
+pub spec data HalfPlane { per_x: Int, per_y: Int, least: Int }
+
+pub spec fn covers(half: HalfPlane, point: Point) -> Bool {
+  half.per_x * point.x + half.per_y * point.y >= half.least
+}
+
+// Whatever convex shape holds the pegs also holds all that the band encloses.
+pub proof fn is_smallest(band: Band, half: HalfPlane, point: Point) {
+  require every peg in band.pegs { covers(half, peg) }
+  claim if band.encloses(point) { covers(half, point) }
+
+  if band.encloses(point) and not covers(half, point) {
+    never_comes_round(band, half, point, band.edges.size - 1)
+  }
+}
+
+// The band encloses all that's inside a triangle of its pegs.
+pub proof fn misses_nothing(band: Band, a: Point, b: Point, c: Point, point: Point) {
+  require band.pegs.has(a) and band.pegs.has(b) and band.pegs.has(c)
+  require turn(a, b, point) > 0 and turn(b, c, point) > 0 and turn(c, a, point) > 0
+  claim band.encloses(point)
+
+  prove every edge in band.edges { turn(edge.from, edge.to, point) > 0 } by {
+    triangle_is_inside(edge, a, b, c, point)
+  }
+}
+
+pub proof fn needs_three_pegs(band: Band, point: Point) {
+  claim if band.pegs.size < 3 { not band.encloses(point) }
+}
+
 type Heading = rightward | leftward
 
 // How far along a point is. It's ordered by x and then by y, so no two points tie.
@@ -54,8 +90,27 @@ fn progress(point: Point, heading: Heading) -> Int {
 
 // Half of the band, from the hindmost peg to the foremost.
 fn wrap(pegs: [Point], start: Point, heading: Heading) -> List<Edge> {
+  proved require pegs.has(start)
+  proved require every peg in pegs { progress(peg, heading) >= progress(start, heading) }
+  claim is_taut_path(result, pegs, start)
+  claim every peg in pegs {
+    progress(peg, heading) <= progress(end_of(result, start), heading)
+  }
+
   var edges = List<Edge>(), corner = start
   while next_corner(pegs, corner, heading) is some(next) {
+    invariant is_taut_path(edges, pegs, start)
+      and corner == end_of(edges, start)
+      and pegs.has(corner)
+    invariant every edge in edges { progress(edge.from, heading) < progress(edge.to, heading) }
+    decreases progress(Point { x: half_length, y: half_width }, :rightward)
+      - progress(corner, heading)
+
+    // The pegs behind this corner were inside the last edge, and the band only ever bends inward.
+    prove every peg in pegs { turn(corner, next, peg) >= 0 } by {
+      if edges.last() is some(last) { stays_inside(last, next, peg, heading) }
+    }
+
     edges.push(Edge { from: corner, to: next })
     corner = next
   }
@@ -65,12 +120,17 @@ fn wrap(pegs: [Point], start: Point, heading: Heading) -> List<Edge> {
 
 // The outermost of the pegs that are ahead of this corner. Of several in a line, it's the farthest.
 fn next_corner(pegs: [Point], corner: Point, heading: Heading) -> Point? {
+  claim is_outermost(result, pegs, corner, heading)
+
   var outermost: Point? = none
-  for peg in pegs {
+  for i, peg in pegs {
+    invariant is_outermost(outermost, pegs[..i], corner, heading)
+
     if progress(peg, heading) <= progress(corner, heading) { continue }
     best = outermost else peg
     bend = turn(corner, best, peg)
     if bend < 0 or (bend == 0 and progress(peg, heading) >= progress(best, heading)) {
+      proof overtakes(peg, best, pegs[..i], corner, heading)
       outermost = peg
     }
   }

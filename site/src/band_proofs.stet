@@ -1,0 +1,116 @@
+part of band
+
+spec fn end_of(edges: [Edge], start: Point) -> Point {
+  if edges.size == 0 { start } else { edges[edges.size - 1].to }
+}
+
+spec fn is_taut_path(edges: [Edge], pegs: [Point], start: Point) -> Bool {
+  is_joined(edges)
+    and (edges.size == 0 or edges[0].from == start)
+    and every edge in edges { is_taut(edge, pegs) }
+}
+
+spec fn is_ahead(peg: Point, corner: Point, heading: Heading) -> Bool {
+  progress(peg, heading) > progress(corner, heading)
+}
+
+spec fn is_outermost(choice: Point?, pegs: [Point], corner: Point, heading: Heading) -> Bool {
+  next = choice else return every peg in pegs { not is_ahead(peg, corner, heading) }
+  pegs.has(next) and is_ahead(next, corner, heading) and every peg in pegs {
+    if is_ahead(peg, corner, heading) { turn(corner, next, peg) >= 0 }
+  }
+}
+
+// How much farther into the half-plane the point is than the eye.
+spec fn depth(half: HalfPlane, eye: Point, point: Point) -> Int {
+  half.per_x * (point.x - eye.x) + half.per_y * (point.y - eye.y)
+}
+
+// A half-plane in which depth is the same as progress.
+spec fn facing(heading: Heading) -> HalfPlane {
+  HalfPlane {
+    per_x: progress(Point { x: 1, y: 0 }, heading),
+    per_y: progress(Point { x: 0, y: 1 }, heading),
+    least: 0,
+  }
+}
+
+// Among points that are all in front of the eye, being clockwise of another is transitive.
+proof fn clockwise_is_transitive(half: HalfPlane, eye: Point, a: Point, b: Point, c: Point) {
+  require depth(half, eye, a) > 0 and depth(half, eye, b) > 0 and depth(half, eye, c) > 0
+  require turn(eye, a, b) >= 0 and turn(eye, b, c) >= 0
+  claim turn(eye, a, c) >= 0
+  claim if turn(eye, b, c) > 0 { turn(eye, a, c) > 0 }
+
+  turns_balance(half, eye, a, b, c)
+}
+
+proof fn turns_balance(half: HalfPlane, eye: Point, a: Point, b: Point, c: Point) {
+  claim depth(half, eye, b) * turn(eye, a, c)
+    == depth(half, eye, c) * turn(eye, a, b) + depth(half, eye, a) * turn(eye, b, c)
+}
+
+proof fn overtakes(peg: Point, best: Point, seen: [Point], corner: Point, heading: Heading) {
+  require is_ahead(peg, corner, heading) and is_ahead(best, corner, heading)
+  require turn(corner, best, peg) <= 0
+  claim every other in seen {
+    if is_ahead(other, corner, heading) and turn(corner, best, other) >= 0 {
+      turn(corner, peg, other) >= 0
+    }
+  } by {
+    clockwise_is_transitive(facing(heading), corner, peg, best, other)
+  }
+}
+
+proof fn stays_inside(last: Edge, next: Point, peg: Point, heading: Heading) {
+  require is_ahead(last.to, last.from, heading) and is_ahead(next, last.to, heading)
+  require turn(last.from, last.to, next) >= 0 and turn(last.from, last.to, peg) >= 0
+  claim if not is_ahead(peg, last.to, heading) { turn(last.to, next, peg) >= 0 }
+
+  turns_balance(facing(heading), last.to, next, last.from, peg)
+}
+
+// Seen from outside the half-plane, each corner would be further clockwise than the first, so the
+// band could never get back to where it began.
+proof fn never_comes_round(band: Band, half: HalfPlane, eye: Point, i: Int) {
+  require 0 <= i < band.edges.size and band.encloses(eye)
+  require not covers(half, eye) and every peg in band.pegs { covers(half, peg) }
+  claim turn(eye, band.edges[0].from, band.edges[i].to) > 0
+
+  if i > 0 {
+    never_comes_round(band, half, eye, i - 1)
+    clockwise_is_transitive(half, eye, band.edges[0].from, band.edges[i].from, band.edges[i].to)
+  }
+}
+
+// The point is a weighted average of the triangle's corners, which can't all be on the edge's line.
+proof fn triangle_is_inside(edge: Edge, a: Point, b: Point, c: Point, point: Point) {
+  require edge.from != edge.to
+  require turn(a, b, point) > 0 and turn(b, c, point) > 0 and turn(c, a, point) > 0
+  require inset(edge, a) >= 0 and inset(edge, b) >= 0 and inset(edge, c) >= 0
+  claim inset(edge, point) > 0
+
+  prove turn(a, b, c) == turn(a, b, point) + turn(b, c, point) + turn(c, a, point)
+  prove turn(a, b, c) * inset(edge, point)
+    == turn(b, c, point) * inset(edge, a)
+      + turn(c, a, point) * inset(edge, b)
+      + turn(a, b, point) * inset(edge, c)
+
+  line_is_flat(edge, a, b, c)
+}
+
+spec fn inset(edge: Edge, point: Point) -> Int { turn(edge.from, edge.to, point) }
+
+proof fn line_is_flat(edge: Edge, a: Point, b: Point, c: Point) {
+  require edge.from != edge.to
+  claim if inset(edge, a) == 0 and inset(edge, b) == 0 and inset(edge, c) == 0 {
+    turn(a, b, c) == 0
+  }
+
+  prove turn(a, b, c) * (edge.to.x - edge.from.x)
+    == (b.x - a.x) * (inset(edge, c) - inset(edge, a))
+      - (c.x - a.x) * (inset(edge, b) - inset(edge, a))
+  prove turn(a, b, c) * (edge.to.y - edge.from.y)
+    == (b.y - a.y) * (inset(edge, c) - inset(edge, a))
+      - (c.y - a.y) * (inset(edge, b) - inset(edge, a))
+}
