@@ -1,0 +1,66 @@
+// Who gets each token, and what that adds up to.
+import ./band { Band, needs_three_pegs }
+import ./point { Point }
+import ./side { Side }
+
+pub type Value = Int where -9 <= it <= 9
+
+// A prize has a positive value, and a penalty has a negative one.
+pub data Token { center: Point, value: Value }
+
+pub type Fate = free | held(Side) | shared
+
+pub data Bands { red: Band, blue: Band }
+
+pub fn Bands.of(self, side: Side) -> read Band {
+  if side == :red { @red } else { @blue }
+}
+
+pub fn Bands.fate(self, token: Token) -> Fate {
+  claim every side: Side {
+    (result == :held(side))
+      == (@of(side).encloses(token.center) and not @of(side.other()).encloses(token.center))
+  }
+
+  match (@red.encloses(token.center), @blue.encloses(token.center)) {
+    (true, true) => :shared
+    (true, false) => :held(:red)
+    (false, true) => :held(:blue)
+    (false, false) => :free
+  }
+}
+
+pub fn Bands.haul(self, side: Side, tokens: [Token]) -> List<Token> {
+  tokens.filter(token => @fate(token) == :held(side))
+}
+
+pub fn Bands.score(self, side: Side, tokens: [Token]) -> Int {
+  claim result == tokens.sum(token => worth(token, @of(side), @of(side.other())))
+
+  @haul(side, tokens).sum(token => token.value)
+}
+
+spec fn worth(token: Token, own: Band, rival: Band) -> Int {
+  if own.encloses(token.center) and not rival.encloses(token.center) { token.value } else { 0 }
+}
+
+// This is none for a draw.
+pub fn Bands.leader(self, tokens: [Token]) -> Side? {
+  claim every side: Side {
+    (result == side) == (@score(side, tokens) > @score(side.other(), tokens))
+  }
+
+  lead = @score(:red, tokens) - @score(:blue, tokens)
+  if lead == 0 { return none }
+  if lead > 0 { Side.red } else { Side.blue }
+}
+
+// A player who is down to two pegs can neither win a prize nor be charged a penalty.
+pub proof fn two_pegs_score_nothing(bands: Bands, side: Side, tokens: [Token]) {
+  require bands.of(side).pegs.size < 3
+  claim bands.score(side, tokens) == 0
+
+  prove every token in tokens { not bands.of(side).encloses(token.center) } by {
+    needs_three_pegs(bands.of(side), token.center)
+  }
+}

@@ -1,0 +1,30 @@
+import ./helpers { at }
+import ./point { X }
+
+fn square(left: X, right: X) -> Band {
+  Band.around([at(left, -50), at(right, -50), at(right, 50), at(left, 50)])
+}
+
+const tokens = [
+  Token { center: at(-99, 0), value: 5 },
+  Token { center: at(-60, 0), value: -2 },
+  Token { center: at(0, 0), value: 9 },
+  Token { center: at(60, 0), value: -4 },
+  Token { center: at(101, 0), value: 7 },
+]
+
+test "a token scores in full, and only for a band that has it alone" {
+  bands = Bands { red: square(-100, 20), blue: square(-20, 100) }
+  expect tokens.map(token => bands.fate(token))
+    == [:held(:red), :held(:red), :shared, :held(:blue), :free]
+  expect bands.score(:red, tokens) == 3 and bands.score(:blue, tokens) == -4
+  expect bands.leader(tokens) == Side.red
+}
+
+test "enclosing nothing beats enclosing a penalty" {
+  expect Bands { red: square(40, 80), blue: Band.around([]) }.leader(tokens) == Side.blue
+}
+
+test "two bands in the same place draw" {
+  expect Bands { red: square(-100, 20), blue: square(-100, 20) }.leader(tokens) is none
+}

@@ -1,0 +1,10 @@
+// Red shoots from the left end of the board, and Blue from the right. `forward` is the sign of x in
+// the direction that each one shoots.
+pub table Side | title: Str | forward: Int {
+  red          | "Red"      | 1
+  blue         | "Blue"     | -1
+}
+
+pub fn Side.other(self) -> Side {
+  if self == :red { :blue } else { :red }
+}
