@@ -1,0 +1,70 @@
+import ./helpers { at }
+import ./shot { Forward }
+
+fn outcome(pegs: [Point?], side: Side, shot: Shot) -> List<Point?> {
+  slide = Slide(pegs, side, shot)
+  List.filled_by(pegs.size + 1, id => slide.resting_place(id))
+}
+
+test "a peg that meets nothing stops where it was aimed" {
+  shot = Shot { lane: 100, forward: 306, sideways: -40 }
+  expect outcome([], :red, shot) == [at(-200, 60)]
+  expect outcome([], :blue, shot) == [at(200, -60)]
+}
+
+test "a peg survives on the very edge, and is lost just past it" {
+  expect outcome([], :red, Shot { lane: 0, forward: 956, sideways: 350 }) == [at(450, 350)]
+  expect outcome([], :red, Shot { lane: 0, forward: 957 }) == [none]
+  expect outcome([], :red, Shot { lane: 0, forward: 500, sideways: -351 }) == [none]
+}
+
+// They touch after 454, and the 400 that's left is shared out as 370 and 30.
+test "a square hit passes on most of the travel" {
+  expect outcome([at(0, 0)], :red, Shot { lane: 0, forward: 854 }) == [at(370, 0), at(-22, 0)]
+}
+
+test "a hard hit knocks a peg off, through another" {
+  after = outcome([at(0, 0), none, at(200, 0)], :red, Shot { lane: 0, forward: 1400 })
+  expect after.map(peg => peg is not none) == [true, false, false, true]
+}
+
+test "a glancing hit sends the pegs to either side, and a near miss does nothing" {
+  [some(struck), some(shooter)] =
+    outcome([at(0, 30)], :red, Shot { lane: 0, forward: 700 }) else panic("a peg was lost")
+  expect struck.y > 100 and shooter.y < -70
+  expect outcome([at(0, 53)], :red, Shot { lane: 0, forward: 706 }) == [at(0, 53), at(200, 0)]
+}
+
+test "pegs in a tight cluster never pass through each other, or gain energy" (
+  cells: Set<u8>,
+  aim: i8,
+  forward: Forward,
+) {
+  var places = Set<Point>()
+  for cell in cells {
+    places.add(at(Int(cell % 3) * 52 - 300, Int(cell / 3 % 3) * 52 - 52))
+  }
+
+  var pegs = List<Point?>()
+  for place in places { pegs.push(place) }
+  shot = Shot { lane: 0, forward, sideways: Int(aim) * 3 }
+  slide = Slide(pegs, :red, shot)
+  expect slide.legs.size < 200
+
+  for step in 0..=50 {
+    bodies = slide.bodies_at(F64(step) / 50.0).filter(body => not body.is_lost)
+    expect bodies.sum(body => body.velocity.dot(body.velocity))
+      <= shot.travel().dot(shot.travel()) + 0.001
+    for i, a in bodies {
+      for b in bodies[..i] { expect (a.place - b.place).length() > 51.5 }
+    }
+  }
+}
+
+test "every slide ends, even if pegs start on top of each other" (
+  pegs: [Point?; 9],
+  side: Side,
+  shot: Shot,
+) {
+  expect Slide(pegs, side, shot).legs.size < 200
+}

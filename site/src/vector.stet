@@ -1,0 +1,22 @@
+import ./point { Point }
+
+// A place or a movement that needn't be whole, or on the board.
+pub data Vector { x: F64 = 0.0, y: F64 = 0.0 }
+pub Vector is vector
+
+pub fn Vector.to(point: Point) -> Vector { Vector { x: F64(point.x), y: F64(point.y) } }
+pub fn Vector.at_angle(radians: F64) -> Vector { Vector { x: radians.cos(), y: radians.sin() } }
+
+pub fn Vector.dot(self, other: Vector) -> F64 { @x * other.x + @y * other.y }
+pub fn Vector.length(self) -> F64 { @dot(self).sqrt() }
+pub fn Vector.angle(self) -> F64 { @y.atan2(@x) }
+
+// The same direction with a length of 1. Zero has no direction, and stays zero.
+pub fn Vector.unit(self) -> Vector {
+  if @length() == 0.0 { self } else { self / @length() }
+}
+
+// This is none for a place that's off the board.
+pub fn Vector.nearest_point(self) -> Point? {
+  Point.on_board(try @x.round().to_int(), try @y.round().to_int())
+}
