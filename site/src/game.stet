@@ -1,0 +1,86 @@
+// One game: a table, and the shots that have been taken on it.
+import ./band { Band }
+import ./point { Point }
+import ./scoring { Bands, Token }
+import ./shot { Shot }
+import ./side { Side }
+import ./slide { Slide }
+
+pub const pegs_each = 5
+
+// `pegs` has an entry for each shot so far, in order, which is none once that peg is lost.
+pub type Game {
+  pub readonly tokens: List<Token>,
+  pub readonly first: Side,
+  pub readonly pegs: List<Point?>,
+}
+  claim @pegs.size <= 2 * pegs_each
+
+pub fn Game.new(take tokens: List<Token>, first: Side) -> Game { Game { tokens, first, pegs: [] } }
+
+pub fn Game.owner(self, peg_id: Int) -> Side {
+  if peg_id % 2 == 0 { @first } else { @first.other() }
+}
+
+pub fn Game.pegs_in_hand(self, side: Side) -> Int {
+  claim result == range_list(@pegs.size, 2 * pegs_each).count(id => @owner(id) == side)
+  claim 0 <= result <= pegs_each
+
+  pegs_each - (@pegs.size + if side == @first { 1 } else { 0 }) / 2
+}
+
+// Who shoots next. It's none after the last shot.
+pub fn Game.turn(self) -> Side? {
+  claim (result is none) == every side: Side { @pegs_in_hand(side) == 0 }
+  claim if result is some(side) { @pegs_in_hand(side) > 0 }
+
+  if @pegs.size == 2 * pegs_each { return none }
+  @owner(@pegs.size)
+}
+
+// Takes the next shot, and returns how it played out. After the last shot, it does nothing.
+pub fn Game.shoot(edit self, shot: Shot) -> Slide? {
+  claim @tokens == old @tokens and @first == old @first
+  claim match old @turn() {
+    some(side) => result is not none and @turn() != side and @pegs.size == old @pegs.size + 1
+    none => result is none and identical(self, old self)
+  }
+
+  // A lost peg never comes back.
+  claim every id, peg in old @pegs {
+    if peg is none { @pegs[id] is none }
+  }
+
+  slide = Slide(@pegs, try @turn(), shot)
+  for id in 0..@pegs.size {
+    if @pegs[id] is not none { @pegs[id] = slide.resting_place(id) }
+  }
+
+  @pegs.push(slide.resting_place(@pegs.size))
+  slide
+}
+
+pub fn Game.survivors(self, side: Side) -> List<Point> {
+  claim are_survivors(result, self, side)
+
+  var centers = List<Point>()
+  for id, peg in @pegs {
+    if peg is some(center) and @owner(id) == side { centers.push(center) }
+  }
+
+  centers
+}
+
+// These are the centers of all of this side's pegs that aren't lost, and of no others.
+spec fn are_survivors(centers: [Point], game: Game, side: Side) -> Bool {
+  every center: Point {
+    centers.has(center) == any id, peg in game.pegs { peg == center and game.owner(id) == side }
+  }
+}
+
+// The bands as they'd be if they snapped now.
+pub fn Game.bands(self) -> Bands {
+  claim every side: Side { are_survivors(result.of(side).pegs, self, side) }
+
+  Bands { red: Band.around(@survivors(:red)), blue: Band.around(@survivors(:blue)) }
+}
