@@ -1,0 +1,20 @@
+.stage {
+  display: grid;
+  grid-area: table;
+  place-items: center;
+  container-type: size;
+}
+
+/* The drawing has to fill the element exactly, for the pointer's position to be read correctly. */
+svg {
+  width: min(100cqw, 100cqh * var(--aspect));
+  border-radius: 4cqmin;
+  box-shadow: 0 1rem 2.5rem #00000080;
+  user-select: none;
+  text-anchor: middle;
+}
+
+svg :global(text) { dominant-baseline: central }
+
+/* Lettering and shadows are turned back when the table stands up. */
+.standing :global(.upright) { rotate: 90deg }

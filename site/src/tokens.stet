@@ -1,0 +1,23 @@
+// The prizes and penalties that are printed on the board.
+import ./layout { token_radius }
+import ./paths
+import ./scoring { Token }
+import ./vector { Vector }
+import ./words
+
+pub view PrintedToken(token: Token) {
+  // A token that's worth more is printed larger, though only its center counts.
+  radius = F64(min(19 + 2 * token.value.abs(), token_radius))
+
+  <g class="token" transform={paths.move_to(Vector.to(token.center))}>
+    <g class="upright">
+      if token.value > 0 {
+        <circle class="prize" r={radius}/>
+        <circle class="milling" r={radius - 4.0}/>
+      } else {
+        <polygon class="penalty" points={paths.star(12, radius - 3.0, radius + 4.0)}/>
+      }
+      <text>{words.signed(token.value)}</text>
+    </g>
+  </g>
+}
