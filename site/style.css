@@ -12,10 +12,7 @@
   --font-heading: Rockwell, "Roboto Slab", Charter, "DejaVu Serif", Georgia, serif;
 }
 
-body {
-  color: var(--paper);
-  background: radial-gradient(ellipse at 50% 45%, #2c4640, var(--room) 75%) var(--room);
-}
+body { background: var(--room) }
 
 /* Whatever belongs to a player takes its colors from one of these. */
 .red { --side: #dc4429; --side-light: #ff9a82; --side-dark: #84200f }
@@ -27,6 +24,8 @@ body {
   gap: 0.75rem;
   height: 100dvh;
   padding: 0.75rem 1.25rem;
+  color: var(--paper);
+  background: radial-gradient(ellipse at 50% 50%, #33524a, var(--room) 85%);
 }
 
 h1 {
