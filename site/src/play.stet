@@ -1,5 +1,35 @@
-// The game that's on the table.
+// The game that's on the table, and how far the page has got in showing it.
 import ./game { Game }
 import ./layout { print_tokens }
+import ./motion { animate, ease_out }
+import ./shot { Shot }
+import ./side { Side }
+import ./slide { Slide, at_rest }
+
+pub type Phase = aiming | sliding(slide: Slide, progress: F64)
 
 pub var game = Game(print_tokens(Random.below(1_000_000_000)), :red)
+pub var phase = Phase.aiming
+
+// Whoever may shoot right now.
+pub live shooter: Side? = if @phase is :aiming { @game.turn() } else { none }
+
+pub live bodies = match @phase {
+  :sliding(slide, progress) => slide.bodies_at(progress)
+  else => at_rest(@game.pegs)
+}
+
+pub action shoot(shot: Shot) {
+  skip if running
+
+  slide = @game.shoot(shot) else return
+  await show_slide(slide, seconds: 0.9 + shot.power())
+  @phase = :aiming
+}
+
+fn show_slide(slide: Slide, seconds: F64) {
+  await animate(seconds, time => { @phase = :sliding(slide, ease_out(time)) })
+
+  // This gives a peg that fell late the time to drop out of sight.
+  if slide.legs.any(leg => leg.incident is :fall and leg.start > 0.95) { await sleep(400ms) }
+}

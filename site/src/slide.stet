@@ -35,6 +35,7 @@ pub fn Slide.new(pegs: [Point?], side: Side, shot: Shot) -> Slide {
 
   var legs: List<Leg> = [Leg { start: 0.0, incident: :launch, bodies: at_rest(pegs) + [launched] }]
   while legs[legs.size - 1].next() is some(leg) { legs.push(leg) }
+  if legs[legs.size - 1].fall_short() is some(leg) { legs.push(leg) }
   Slide { legs }
 }
 
@@ -84,6 +85,15 @@ fn Leg.next(self) -> Leg? {
   }
 
   Leg { start, incident, bodies }
+}
+
+// The new peg can be stopped before it's on the board, by one that's sitting on the line.
+fn Leg.fall_short(self) -> Leg? {
+  var bodies = @bodies_at(1.0)
+  edit launched = bodies[bodies.size - 1]
+  if launched.is_lost or launched.place.nearest_point() is not none { return none }
+  launched.is_lost = true
+  Leg { start: 1.0, incident: :fall, bodies }
 }
 
 fn threats(bodies: [Body]) -> List<(F64, Threat)> {

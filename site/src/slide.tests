@@ -28,6 +28,11 @@ test "a hard hit knocks a peg off, through another" {
   expect after.map(peg => peg is not none) == [true, false, false, true]
 }
 
+test "a peg that's stopped short of the board is seen to be lost" {
+  slide = Slide([at(-440, 0)], :red, Shot { lane: 0, forward: 214 })
+  expect slide.bodies_at(1.0).map(body => body.is_lost) == [false, true]
+}
+
 test "a glancing hit sends the pegs to either side, and a near miss does nothing" {
   [some(struck), some(shooter)] =
     outcome([at(0, 30)], :red, Shot { lane: 0, forward: 700 }) else panic("a peg was lost")

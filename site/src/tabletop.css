@@ -11,8 +11,13 @@ svg {
   border-radius: 4cqmin;
   box-shadow: 0 1rem 2.5rem #00000080;
   user-select: none;
+  -webkit-user-select: none;
+  touch-action: none;
   text-anchor: middle;
 }
+
+.ready { cursor: grab }
+.pulling { cursor: grabbing }
 
 svg :global(text) { dominant-baseline: central }
 

@@ -1,5 +1,8 @@
 // The table and all that's on it.
+import ./controls
 import ./frame { Frame }
+import ./launcher { Launcher }
+import ./pegs { Knocks, PegInPlay }
 import ./play
 import ./scenery { Scenery }
 import ./tokens { PrintedToken }
@@ -10,6 +13,7 @@ task follow_window {
   loop {
     await Window.wait_for(["resize"])
     @framing = Frame.fitting(Window.size())
+    controls.cancel()
   }
 }
 
@@ -22,10 +26,22 @@ pub view Tabletop() {
       viewBox={@framing.view_box()}
       role="img"
       aria-label="The table"
+      class.ready={play.shooter is not none}
+      class.pulling={controls.is_pulling}
+      on.pointerdown={if event.button == 0 { controls.press(event.id, @framing.locate(event)) }}
+      on.pointermove={controls.drag(event.id, @framing.locate(event))}
+      on.pointerup={controls.release(event.id)}
+      on.pointercancel={controls.cancel()}
+      on.contextmenu.prevent={if not event.touch { controls.cancel() }}
     >
       <g transform="rotate({@framing.degrees})">
         <Scenery/>
         for i, token in play.game.tokens key i { <PrintedToken token={token}/> }
+        for body in play.bodies { <PegInPlay body={body} side={play.game.owner(body.id)}/> }
+        if play.phase is :sliding(slide, progress) { <Knocks slide={slide} progress={progress}/> }
+        if play.shooter is some(side) {
+          <Launcher key={side} side={side} lane={controls.lane} shot={controls.shot}/>
+        }
       </g>
     </svg>
   </div>

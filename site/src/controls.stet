@@ -1,0 +1,55 @@
+// How a person lines up a shot.
+import ./play
+import ./pull { Pull }
+import ./shot { Lane, Shot, as_seen_by }
+import ./vector { Vector }
+
+type Grip = idle(Lane) | pulling(pointer: Int, pull: Pull)
+
+var grip = Grip.idle(0)
+
+pub live is_pulling = @grip is :pulling(_, _)
+
+pub live lane: Lane = match @grip {
+  :idle(lane) => lane
+  :pulling(_, pull) => pull.lane
+}
+
+// The shot that's lined up.
+pub live shot: Shot? = match @grip {
+  :idle(_) => none
+  :pulling(_, pull) => pull.shot()
+}
+
+pub fn press(pointer: Int, place: Vector) {
+  side = play.shooter else return
+  if @grip is :pulling(holder, _) and holder != pointer { return }
+  @grip = :pulling(pointer, Pull(as_seen_by(side, place), @lane))
+}
+
+pub fn drag(pointer: Int, place: Vector) {
+  side = play.shooter else return
+  if edit @grip is :pulling(holder, pull) and holder == pointer {
+    pull.move_to(as_seen_by(side, place))
+  }
+}
+
+pub fn release(pointer: Int) {
+  if @grip is :pulling(holder, _) and holder == pointer { let_go() }
+}
+
+fn let_go() {
+  lined_up = @shot else return cancel()
+  play.shoot(lined_up)
+  @grip = :idle(0)
+}
+
+pub fn cancel() { @grip = :idle(@lane) }
+
+// A button that's let go in another window is never reported.
+task cancel_on_leaving {
+  loop {
+    await Window.wait_for(["blur"])
+    cancel()
+  }
+}

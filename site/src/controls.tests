@@ -1,0 +1,42 @@
+import test_tabs { css, open_tab, wait }
+
+import ./helpers { has_peg, pull_for, slide_to }
+
+with test_tabs
+
+test "each player in turn pulls back and lets go" {
+  tab = open_tab("/")
+  slide_to(tab, :red, -100.0, 200.0)
+  expect tab.is_visible(css(".launcher.blue"))
+  slide_to(tab, :blue, -300.0, -50.0)
+  expect has_peg(tab, :red, -100, 200) and has_peg(tab, :blue, -300, -50)
+}
+
+test "a tap on the deck only moves the peg along the rail" {
+  tab = open_tab("/")
+  tab.point_at(css("#table"), -600.0, 150.0)
+  tab.pointer_down()
+  tab.pointer_up()
+  expect tab.attribute(css(".launcher.red"), "transform") == "translate(-506.0,150.0)"
+}
+
+test "a pull that starts while pegs are sliding isn't the next player's shot" {
+  tab = open_tab("/")
+  pull_for(tab, :red, 0.0, 100.0)
+  tab.pointer_up()
+  pull_for(tab, :blue, 0.0, -100.0)
+  wait(3s)
+  tab.pointer_up()
+  expect tab.count(css(".peg")) == 1 and tab.is_visible(css(".launcher.blue"))
+}
+
+test "neither a second finger nor an interrupted touch takes the shot" {
+  tab = open_tab("/")
+  tab.finger_down(css("#table"), -506.0, 0.0)
+  tab.finger_move(css("#table"), -600.0, 0.0)
+  tab.finger_down(css("#table"), 0.0, 0.0, finger: 2)
+  tab.finger_up(finger: 2)
+  expect tab.count(css(".spring")) == 1
+  tab.cancel_touch()
+  expect tab.count(css(".spring")) == 0 and tab.count(css(".peg")) == 0
+}
