@@ -1,4 +1,6 @@
 // One game: a table, and the shots that have been taken on it.
+import json { Json }
+
 import ./band { Band }
 import ./point { Point }
 import ./scoring { Bands, Token }
@@ -15,6 +17,8 @@ pub type Game {
   pub readonly pegs: List<Point?>,
 }
   claim @pegs.size <= 2 * pegs_each
+
+pub Game is Json
 
 pub fn Game.new(take tokens: List<Token>, first: Side) -> Game { Game { tokens, first, pegs: [] } }
 

@@ -1,5 +1,8 @@
-import test_tabs { BrowserTab, css, wait }
+import json
+import test_tabs { BrowserTab, css, open_blank_tab, wait }
 
+import ./game { Game }
+import ./scoring { Token }
 import ./point { Point, X, Y }
 import ./shot { Shot }
 import ./side { Side }
@@ -9,6 +12,40 @@ pub fn at(x: X, y: Y) -> Point { Point { x, y } }
 // A shot straight down the table, from a rail that's 506 from the middle.
 pub fn shot_to(side: Side, target: Point) -> Shot {
   Shot { lane: target.y * side.forward, forward: 506 + target.x * side.forward }
+}
+
+const tokens = [
+  Token { center: at(-250, 0), value: 5 },
+  Token { center: at(-200, 50), value: -2 },
+  Token { center: at(0, 0), value: 9 },
+  Token { center: at(250, 0), value: 1 },
+  Token { center: at(200, 50), value: -3 },
+  Token { center: at(0, -250), value: 7 },
+]
+
+// Ten shots that touch nothing, starting with Red's. Red's band ends up with +5, −2 and +7, and
+// Blue's with +1 and −3. The +9 is in both, and each player has one peg that isn't a corner.
+pub const ten_places = [
+  at(-300, -200), at(300, -140),
+  at(-300, 200), at(300, 140),
+  at(100, 30), at(-100, -30),
+  at(-200, -90), at(200, 85),
+  at(20, -310), at(100, 300),
+]
+
+// The game after this many of those shots.
+pub fn sample_game(shots: Size) -> Game {
+  var game = Game(tokens, :red)
+  for id, place in ten_places[..shots] { _ = game.shoot(shot_to(game.owner(id), place)) }
+  game
+}
+
+pub fn open_game(game: Game) -> BrowserTab {
+  tab = open_blank_tab()
+  tab.store(:session, "game", json.encode(game))
+  tab.set_frame_rate(10)
+  tab.visit("/")
+  tab
 }
 
 // Presses on the rail, and pulls straight back far enough to stop the peg at (x, y).

@@ -1,4 +1,6 @@
 // The game that's on the table, and how far the page has got in showing it.
+import storage
+
 import ./game { Game }
 import ./layout { print_tokens }
 import ./motion { animate, ease_out }
@@ -8,7 +10,10 @@ import ./slide { Slide, at_rest }
 
 pub type Phase = aiming | sliding(slide: Slide, progress: F64)
 
-pub var game = Game(print_tokens(Random.below(1_000_000_000)), :red)
+// Each tab has its own game, which outlasts a reload.
+live saved = storage.slot<Game?>("game", none, area: :session)
+
+pub var game = @saved.value else Game(print_tokens(Random.below(1_000_000_000)), :red)
 pub var phase = Phase.aiming
 
 // Whoever may shoot right now.
@@ -19,6 +24,13 @@ pub live bodies = match @phase {
   else => at_rest(@game.pegs)
 }
 
+task save {
+  restart on @game
+
+  @saved.set(@game)
+}
+
+// The shot counts from the moment that it's taken, so reloading can't take it back.
 pub action shoot(shot: Shot) {
   skip if running
 

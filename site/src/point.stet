@@ -1,5 +1,6 @@
 // Places on the board. They're whole numbers, so that no rounding can put a token on the wrong side
 // of a band.
+import json { Json }
 
 pub const half_length = 450
 pub const half_width = 350
@@ -9,6 +10,7 @@ pub type Y = Int where -half_width <= it <= half_width
 
 // The origin is the middle of the board, x runs from one player to the other, and y points down.
 pub data Point { x: X, y: Y }
+pub Point is Json
 
 // This is none for a place that's off the board.
 pub fn Point.on_board(x: Int, y: Int) -> Point? { Point { x: try X.of(x), y: try Y.of(y) } }

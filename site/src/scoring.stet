@@ -1,4 +1,6 @@
 // Who gets each token, and what that adds up to.
+import json { Json }
+
 import ./band { Band, needs_three_pegs }
 import ./point { Point }
 import ./side { Side }
@@ -7,6 +9,7 @@ pub type Value = Int where -9 <= it <= 9
 
 // A prize has a positive value, and a penalty has a negative one.
 pub data Token { center: Point, value: Value }
+pub Token is Json
 
 pub type Fate = free | held(Side) | shared
 

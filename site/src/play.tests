@@ -1,0 +1,28 @@
+import test_tabs { css, open_blank_tab, open_tab }
+
+import ./helpers { has_peg, open_game, pull_for, sample_game }
+
+with test_tabs
+
+test "reloading keeps a table that hasn't been played on" {
+  tab = open_tab("/")
+  before = tab.texts(css(".token"))
+  tab.reload()
+  expect tab.texts(css(".token")) == before
+}
+
+test "reloading in the middle of a slide doesn't take the shot back" {
+  tab = open_game(sample_game(2))
+  pull_for(tab, :red, 0.0, 100.0)
+  tab.pointer_up()
+  tab.reload()
+  expect has_peg(tab, :red, 0, 100) and has_peg(tab, :blue, 300, -140)
+  expect tab.is_visible(css(".launcher.blue"))
+}
+
+test "a save that can't be read gives a new game" {
+  tab = open_blank_tab()
+  tab.store(:session, "game", `{"pegs": 3}`)
+  tab.visit("/")
+  expect tab.count(css(".token")) == 24
+}
