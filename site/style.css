@@ -20,7 +20,11 @@ body { background: var(--room) }
 
 .room {
   display: grid;
-  grid-template: "title" auto "table" minmax(0, 1fr) / minmax(0, 1fr);
+  grid-template:
+    "title scores tools" auto
+    "table table table" minmax(0, 1fr)
+    "caption caption caption" 3.25rem
+    / 1fr auto 1fr;
   gap: 0.75rem;
   height: 100dvh;
   padding: 0.75rem 1.25rem;
@@ -36,4 +40,32 @@ h1 {
   margin: 0;
   font-size: 1.15rem;
   line-height: 1.1;
+}
+
+@media (width < 62rem) {
+  .room {
+    grid-template:
+      "title tools" auto
+      "scores scores" auto
+      "table table" minmax(0, 1fr)
+      "caption caption" 4rem
+      / minmax(0, 1fr) auto;
+    gap: 0.4rem;
+    padding: 0.4rem 0.6rem;
+  }
+
+  h1 { font-size: 0.95rem }
+  h1 img { width: 28px; height: 28px }
+}
+
+/* A phone on its side has no height to spare, so all but the table goes in a column. */
+@media (height < 32rem) and (orientation: landscape) {
+  .room {
+    grid-template:
+      "title table" auto
+      "scores table" auto
+      "caption table" minmax(0, 1fr)
+      "tools table" auto
+      / 13rem minmax(0, 1fr);
+  }
 }

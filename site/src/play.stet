@@ -1,9 +1,11 @@
 // The game that's on the table, and how far the page has got in showing it.
 import storage
 
+import ./band { Band }
 import ./game { Game }
 import ./layout { print_tokens }
 import ./motion { animate, ease_out }
+import ./scoring { Bands }
 import ./shot { Shot }
 import ./side { Side }
 import ./slide { Slide, at_rest }
@@ -22,6 +24,18 @@ pub live shooter: Side? = if @phase is :aiming { @game.turn() } else { none }
 pub live bodies = match @phase {
   :sliding(slide, progress) => slide.bodies_at(progress)
   else => at_rest(@game.pegs)
+}
+
+// The bands follow the pegs as they slide, so that the score doesn't give the outcome away.
+pub live bands = if @phase is :sliding(_, _) {
+  Bands { red: sliding_band(:red), blue: sliding_band(:blue) }
+} else {
+  @game.bands()
+}
+
+fn sliding_band(side: Side) -> Band {
+  own = @bodies.filter(body => @game.owner(body.id) == side and not body.is_lost)
+  Band.around(own.filter_map(body => body.place.nearest_point()))
 }
 
 task save {

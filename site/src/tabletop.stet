@@ -4,7 +4,9 @@ import ./frame { Frame }
 import ./launcher { Launcher }
 import ./pegs { Knocks, PegInPlay }
 import ./play
+import ./rubber { Outline, Territory }
 import ./scenery { Scenery }
+import ./side { Side }
 import ./tokens { PrintedToken }
 
 var framing = Frame.fitting(Window.size())
@@ -36,7 +38,11 @@ pub view Tabletop() {
     >
       <g transform="rotate({@framing.degrees})">
         <Scenery/>
-        for i, token in play.game.tokens key i { <PrintedToken token={token}/> }
+        for side in Side.all { <Territory side={side} band={play.bands.of(side)}/> }
+        for i, token in play.game.tokens key i {
+          <PrintedToken token={token} fate={play.bands.fate(token)}/>
+        }
+        for side in Side.all { <Outline side={side} band={play.bands.of(side)}/> }
         for body in play.bodies { <PegInPlay body={body} side={play.game.owner(body.id)}/> }
         if play.phase is :sliding(slide, progress) { <Knocks slide={slide} progress={progress}/> }
         if play.shooter is some(side) {

@@ -4,3 +4,9 @@
 
 text { font-size: 22px; font-weight: 800; fill: var(--ink) }
 .penalty ~ text { fill: var(--paper) }
+
+.halo { fill: #fffaf0; stroke: var(--side, transparent); stroke-width: 5; scale: 0.5; transition: scale 0.2s }
+:is(.red, .blue) > .halo { scale: 1 }
+
+.shared { opacity: 0.45 }
+.strike { stroke: var(--ink); stroke-width: 3; stroke-linecap: round }

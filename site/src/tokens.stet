@@ -1,15 +1,22 @@
 // The prizes and penalties that are printed on the board.
 import ./layout { token_radius }
 import ./paths
-import ./scoring { Token }
+import ./scoring { Fate, Token }
 import ./vector { Vector }
 import ./words
 
-pub view PrintedToken(token: Token) {
+pub view PrintedToken(token: Token, fate: Fate) {
   // A token that's worth more is printed larger, though only its center counts.
   radius = F64(min(19 + 2 * token.value.abs(), token_radius))
 
-  <g class="token" transform={paths.move_to(Vector.to(token.center))}>
+  <g
+    class="token"
+    class.red={fate == :held(:red)}
+    class.blue={fate == :held(:blue)}
+    class.shared={fate == :shared}
+    transform={paths.move_to(Vector.to(token.center))}
+  >
+    <circle class="halo" r={radius + 8.0}/>
     <g class="upright">
       if token.value > 0 {
         <circle class="prize" r={radius}/>
@@ -18,6 +25,9 @@ pub view PrintedToken(token: Token) {
         <polygon class="penalty" points={paths.star(12, radius - 3.0, radius + 4.0)}/>
       }
       <text>{words.signed(token.value)}</text>
+      if fate == :shared {
+        <path class="strike" d="M {-radius} {radius} L {radius} {-radius}"/>
+      }
     </g>
   </g>
 }

@@ -1,4 +1,6 @@
 // What the page says.
+import ./game { Game, pegs_each }
+import ./side { Side }
 
 // A token's value, which always has its sign.
 pub fn signed(value: Int) -> Text {
@@ -10,3 +12,20 @@ pub fn points(value: Int) -> Text {
 }
 
 expect [signed(3), signed(-4), signed(0), points(3)] == ["+3", "−4", "0", "3"]
+
+// The most useful thing to tell the player whose shot it is.
+pub fn advice(game: Game, side: Side) -> Str {
+  in_hand = game.pegs_in_hand(side)
+  on_board = game.survivors(side).size
+  if in_hand == pegs_each {
+    return "Pull your peg back and let go. Surround the gold, and leave out the black."
+  }
+
+  if on_board + in_hand < 3 {
+    return "You can’t make a band now, but you can still spoil theirs."
+  }
+
+  if game.pegs_in_hand(side.other()) == 0 { return "This is the last shot. Then the bands snap." }
+  if on_board < 3 { return "It takes three pegs to enclose anything." }
+  "Reach for more prizes, or knock out one of their corners."
+}

@@ -1,0 +1,12 @@
+footer {
+  display: flex;
+  flex-wrap: wrap;
+  grid-area: caption;
+  gap: 0.35rem 2rem;
+  place-content: center;
+  align-items: center;
+}
+
+p { display: grid; margin: 0; line-height: 1.25; text-align: center; text-wrap: balance }
+strong { color: var(--side-light, var(--gold)); font: 700 1.35rem / 1.25 var(--font-heading) }
+span { color: var(--faint) }

@@ -1,0 +1,28 @@
+// Each player's score, and the pegs that they have yet to slide.
+import ./game { pegs_each }
+import ./play
+import ./side { Side }
+import ./words
+
+pub view Scoreboard() {
+  <section class="scoreboard" aria-label="Score">
+    <Player side={:red}/>
+    <small>"if it snapped now"</small>
+    <Player side={:blue}/>
+  </section>
+}
+
+view Player(side: Side) {
+  live in_hand = play.game.pegs_in_hand(side)
+  live score = play.bands.score(side, play.game.tokens)
+
+  <div class="player {side.name}" class.up={play.shooter == side}>
+    <div class="who">
+      <b>{side.title}</b>
+      <span class="hand" role="img" aria-label="{@in_hand.with_noun("peg", "pegs")} left">
+        for i in 0..pegs_each { <i class.spent={i >= @in_hand}></i> }
+      </span>
+    </div>
+    <strong class="score" key={@score}>{words.points(@score)}</strong>
+  </div>
+}
