@@ -9,17 +9,25 @@ import ./scoring { Bands }
 import ./shot { Shot }
 import ./side { Side }
 import ./slide { Slide, at_rest }
+import ./snap
 
-pub type Phase = aiming | sliding(slide: Slide, progress: F64)
+pub type Phase = aiming | sliding(slide: Slide, progress: F64) | snapping(seconds: F64) | finished
 
 // Each tab has its own game, which outlasts a reload.
 live saved = storage.slot<Game?>("game", none, area: :session)
 
 pub var game = @saved.value else Game(print_tokens(Random.below(1_000_000_000)), :red)
-pub var phase = Phase.aiming
+pub var phase = if @game.turn() is none { Phase.finished } else { Phase.aiming }
 
 // Whoever may shoot right now.
 pub live shooter: Side? = if @phase is :aiming { @game.turn() } else { none }
+
+// How long ago the pegs were fixed, if they have been.
+pub live seconds_fixed: F64? = match @phase {
+  :aiming | :sliding(_, _) => none
+  :snapping(seconds) => seconds
+  else => F64.infinity()
+}
 
 pub live bodies = match @phase {
   :sliding(slide, progress) => slide.bodies_at(progress)
@@ -50,7 +58,12 @@ pub action shoot(shot: Shot) {
 
   slide = @game.shoot(shot) else return
   await show_slide(slide, seconds: 0.9 + shot.power())
-  @phase = :aiming
+  if @game.turn() is none { await show_ending() } else { @phase = :aiming }
+}
+
+fn show_ending() {
+  await animate(snap.both_still_at, time => { @phase = :snapping(time * snap.both_still_at) })
+  @phase = :finished
 }
 
 fn show_slide(slide: Slide, seconds: F64) {

@@ -1,6 +1,6 @@
-import test_tabs { css, open_blank_tab, open_tab }
+import test_tabs { css, open_blank_tab, open_tab, wait }
 
-import ./helpers { has_peg, open_game, pull_for, sample_game }
+import ./helpers { has_peg, open_game, pull_for, sample_game, slide_to }
 
 with test_tabs
 
@@ -25,4 +25,19 @@ test "a save that can't be read gives a new game" {
   tab.store(:session, "game", `{"pegs": 3}`)
   tab.visit("/")
   expect tab.count(css(".token")) == 24
+}
+
+test "after the last shot, the bands snap around the outermost pegs" {
+  tab = open_game(sample_game(9))
+  expect tab.is_visible("This is the last shot. Then the bands snap.")
+    and tab.count(css(".band")) == 0
+  slide_to(tab, :blue, 100.0, 300.0)
+  wait(10s)
+  expect tab.attribute(css(".red .rubber"), "d")
+    == "M -300.0,-200.0 20.0,-310.0 100.0,30.0 -300.0,200.0 Z"
+  expect tab.attribute(css(".blue .rubber"), "d")
+    == "M -100.0,-30.0 300.0,-140.0 300.0,140.0 100.0,300.0 Z"
+
+  slide_to(tab, :red, -400.0, 0.0)
+  expect tab.count(css(".peg")) == 10
 }

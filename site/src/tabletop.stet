@@ -4,7 +4,7 @@ import ./frame { Frame }
 import ./launcher { Launcher }
 import ./pegs { Knocks, PegInPlay }
 import ./play
-import ./rubber { Outline, Territory }
+import ./rubber { Outline, RubberBand, Territory }
 import ./scenery { Scenery }
 import ./side { Side }
 import ./tokens { PrintedToken }
@@ -42,8 +42,15 @@ pub view Tabletop() {
         for i, token in play.game.tokens key i {
           <PrintedToken token={token} fate={play.bands.fate(token)}/>
         }
-        for side in Side.all { <Outline side={side} band={play.bands.of(side)}/> }
+        if play.seconds_fixed is none {
+          for side in Side.all { <Outline side={side} band={play.bands.of(side)}/> }
+        }
         for body in play.bodies { <PegInPlay body={body} side={play.game.owner(body.id)}/> }
+        if play.seconds_fixed is some(seconds) {
+          for side in Side.all {
+            <RubberBand side={side} band={play.bands.of(side)} seconds={seconds}/>
+          }
+        }
         if play.phase is :sliding(slide, progress) { <Knocks slide={slide} progress={progress}/> }
         if play.shooter is some(side) {
           <Launcher key={side} side={side} lane={controls.lane} shot={controls.shot}/>
