@@ -8,7 +8,22 @@ pub view Caption() {
       if play.shooter is some(side) {
         <strong class={side.name}>"{side.title}’s shot"</strong>
         <span>{words.advice(play.game, side)}</span>
+      } else if play.phase is :finished {
+        <Verdict/>
+      } else if play.seconds_fixed is not none {
+        <strong>"Snap!"</strong>
       }
     </p>
   </footer>
+}
+
+view Verdict() {
+  live red = play.bands.score(:red, play.game.tokens)
+  live blue = play.bands.score(:blue, play.game.tokens)
+
+  if play.leader is some(side) {
+    <strong class={side.name}>"{side.title} wins by {(@red - @blue).abs()}"</strong>
+  } else {
+    <strong>"It’s a draw"</strong>
+  }
 }

@@ -5,13 +5,18 @@ import ./band { Band }
 import ./game { Game }
 import ./layout { print_tokens }
 import ./motion { animate, ease_out }
-import ./scoring { Bands }
+import ./scoring { Bands, Token }
 import ./shot { Shot }
 import ./side { Side }
 import ./slide { Slide, at_rest }
 import ./snap
 
-pub type Phase = aiming | sliding(slide: Slide, progress: F64) | snapping(seconds: F64) | finished
+pub type Phase =
+  | aiming
+  | sliding(slide: Slide, progress: F64)
+  | snapping(seconds: F64)
+  | counting(done: Size)
+  | finished
 
 // Each tab has its own game, which outlasts a reload.
 live saved = storage.slot<Game?>("game", none, area: :session)
@@ -46,6 +51,19 @@ fn sliding_band(side: Side) -> Band {
   Band.around(own.filter_map(body => body.place.nearest_point()))
 }
 
+// The final count starts small, and saves the biggest prizes and penalties for last.
+live scoring_tokens =
+  @game.tokens.filter(token => @bands.fate(token) is :held(_)).sorted_by(token => token.value.abs())
+
+// The tokens that the scores on show take into account.
+pub live counted: List<Token> = match @phase {
+  :snapping(_) => []
+  :counting(done) => @scoring_tokens[..done]
+  else => @game.tokens
+}
+
+pub live leader = @bands.leader(@counted)
+
 task save {
   restart on @game
 
@@ -63,6 +81,12 @@ pub action shoot(shot: Shot) {
 
 fn show_ending() {
   await animate(snap.both_still_at, time => { @phase = :snapping(time * snap.both_still_at) })
+  for done in 0..=@scoring_tokens.size {
+    @phase = :counting(done)
+    await sleep(220ms)
+  }
+
+  await sleep(300ms)
   @phase = :finished
 }
 

@@ -1,4 +1,4 @@
-.territory { fill: var(--side); fill-opacity: 0.17 }
+.territory { fill: var(--side); fill-opacity: 0.17; animation: appear 0.4s }
 .dashes { fill: none; stroke: var(--side); stroke-width: 2.5; stroke-dasharray: 9 8 }
 
 .band { fill: none; stroke-linejoin: round; animation: stretch 0.4s ease-out }
@@ -9,4 +9,8 @@
 
 @keyframes stretch {
   from { scale: 0.92; opacity: 0 }
+}
+
+@keyframes appear {
+  from { opacity: 0 }
 }

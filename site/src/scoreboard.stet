@@ -7,14 +7,20 @@ import ./words
 pub view Scoreboard() {
   <section class="scoreboard" aria-label="Score">
     <Player side={:red}/>
-    <small>"if it snapped now"</small>
+    <small>
+      match play.phase {
+        :aiming | :sliding(_, _) => "if it snapped now"
+        :snapping(_) | :counting(_) => "adding up"
+        :finished => "final score"
+      }
+    </small>
     <Player side={:blue}/>
   </section>
 }
 
 view Player(side: Side) {
   live in_hand = play.game.pegs_in_hand(side)
-  live score = play.bands.score(side, play.game.tokens)
+  live score = play.bands.score(side, play.counted)
 
   <div class="player {side.name}" class.up={play.shooter == side}>
     <div class="who">

@@ -1,6 +1,7 @@
-import test_tabs { css }
+import test_tabs { becomes_true, css }
 
 import ./helpers { open_game, sample_game, slide_to }
+import ./shot { Shot }
 
 with test_tabs
 
@@ -28,4 +29,27 @@ test "knocking a corner off the board takes its score away" {
   slide_to(tab, :blue, -800.0, 200.0)
   expect tab.count(css(".peg.red")) == 2 and tab.count(css(".token.red")) == 0
   expect tab.texts(css(".red .score")) == ["0"]
+}
+
+test "the tokens are counted from nothing, and only then is there a winner" {
+  tab = open_game(sample_game(9))
+  slide_to(tab, :blue, 100.0, 300.0)
+  expect tab.is_visible("Snap!") and tab.texts(css(".score")) == ["0", "0"]
+  expect becomes_true(5s, () => tab.texts(css(".score")) == ["−2", "1"])
+  expect tab.count(css(".winning")) == 0
+
+  expect becomes_true(5s, () => tab.is_visible("Red wins by 12"))
+  expect tab.texts(css(".score")) == ["10", "−2"]
+  expect tab.texts(css(".receipt.red text")) == ["Red", "Prizes", "+12", "Penalties", "−2", "10"]
+  expect tab.texts(css(".receipt.blue text")) == ["Blue", "Prizes", "+1", "Penalties", "−3", "−2"]
+  expect tab.count(css(".red .winning")) == 1 and tab.count(css(".blue .winning")) == 0
+}
+
+test "a game in which every peg is lost is a draw" {
+  var game = sample_game(0)
+  for _ in 0..9 { _ = game.shoot(Shot { lane: 0, forward: 1400 }) }
+  tab = open_game(game)
+  slide_to(tab, :blue, -800.0, 0.0)
+  expect becomes_true(10s, () => tab.is_visible("It’s a draw"))
+  expect tab.texts(css(".total")) == ["0", "0"] and tab.count(css(".winning")) == 0
 }

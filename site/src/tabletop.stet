@@ -4,6 +4,7 @@ import ./frame { Frame }
 import ./launcher { Launcher }
 import ./pegs { Knocks, PegInPlay }
 import ./play
+import ./receipt { Receipt }
 import ./rubber { Outline, RubberBand, Territory }
 import ./scenery { Scenery }
 import ./side { Side }
@@ -38,24 +39,53 @@ pub view Tabletop() {
     >
       <g transform="rotate({@framing.degrees})">
         <Scenery/>
-        for side in Side.all { <Territory side={side} band={play.bands.of(side)}/> }
-        for i, token in play.game.tokens key i {
-          <PrintedToken token={token} fate={play.bands.fate(token)}/>
-        }
-        if play.seconds_fixed is none {
-          for side in Side.all { <Outline side={side} band={play.bands.of(side)}/> }
-        }
-        for body in play.bodies { <PegInPlay body={body} side={play.game.owner(body.id)}/> }
-        if play.seconds_fixed is some(seconds) {
-          for side in Side.all {
-            <RubberBand side={side} band={play.bands.of(side)} seconds={seconds}/>
-          }
-        }
-        if play.phase is :sliding(slide, progress) { <Knocks slide={slide} progress={progress}/> }
+        <Print/>
+        <Pieces/>
         if play.shooter is some(side) {
           <Launcher key={side} side={side} lane={controls.lane} shot={controls.shot}/>
         }
+        if play.phase is :counting(_) | :finished { <Receipts/> }
       </g>
     </svg>
   </div>
+}
+
+// What lies flat on the board.
+view Print() {
+  if play.phase is not :snapping(_) {
+    for side in Side.all { <Territory side={side} band={play.bands.of(side)}/> }
+  }
+  for i, token in play.game.tokens key i {
+    is_counted = play.counted.has(token)
+    <PrintedToken
+      token={token}
+      fate={if is_counted { play.bands.fate(token) } else { :free }}
+      is_paying={is_counted and play.phase is :counting(_)}
+    />
+  }
+  if play.seconds_fixed is none {
+    for side in Side.all { <Outline side={side} band={play.bands.of(side)}/> }
+  }
+}
+
+// What stands on the board.
+view Pieces() {
+  for body in play.bodies { <PegInPlay body={body} side={play.game.owner(body.id)}/> }
+  if play.phase is :sliding(slide, progress) { <Knocks slide={slide} progress={progress}/> }
+  if play.seconds_fixed is some(seconds) {
+    for side in Side.all {
+      <RubberBand side={side} band={play.bands.of(side)} seconds={seconds}/>
+    }
+  }
+}
+
+view Receipts() {
+  for side in Side.all {
+    <Receipt
+      side={side}
+      name={side.title}
+      haul={play.bands.haul(side, play.counted)}
+      is_winner={play.phase is :finished and play.leader == side}
+    />
+  }
 }

@@ -10,3 +10,9 @@ text { font-size: 22px; font-weight: 800; fill: var(--ink) }
 
 .shared { opacity: 0.45 }
 .strike { stroke: var(--ink); stroke-width: 3; stroke-linecap: round }
+
+.paying { animation: leap 0.5s ease-out }
+
+@keyframes leap {
+  30% { scale: 1.8 }
+}

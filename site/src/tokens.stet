@@ -5,7 +5,8 @@ import ./scoring { Fate, Token }
 import ./vector { Vector }
 import ./words
 
-pub view PrintedToken(token: Token, fate: Fate) {
+// A token leaps when `is_paying` turns true, as the final count reaches it.
+pub view PrintedToken(token: Token, fate: Fate, is_paying: Bool) {
   // A token that's worth more is printed larger, though only its center counts.
   radius = F64(min(19 + 2 * token.value.abs(), token_radius))
 
@@ -17,7 +18,7 @@ pub view PrintedToken(token: Token, fate: Fate) {
     transform={paths.move_to(Vector.to(token.center))}
   >
     <circle class="halo" r={radius + 8.0}/>
-    <g class="upright">
+    <g class="upright" class.paying={is_paying}>
       if token.value > 0 {
         <circle class="prize" r={radius}/>
         <circle class="milling" r={radius - 4.0}/>
