@@ -14,6 +14,14 @@ pub view Caption() {
         <strong>"Snap!"</strong>
       }
     </p>
+    if play.phase is :finished {
+      <div class="row">
+        <button class="primary" autofocus on.click={play.next_game(play.new_table())}>
+          "Next table"
+        </button>
+        <button on.click={play.next_game(play.game.tokens)}>"Same table again"</button>
+      </div>
+    }
   </footer>
 }
 
@@ -21,7 +29,7 @@ view Verdict() {
   live red = play.bands.score(:red, play.game.tokens)
   live blue = play.bands.score(:blue, play.game.tokens)
 
-  if play.leader is some(side) {
+  if play.winner is some(side) {
     <strong class={side.name}>"{side.title} wins by {(@red - @blue).abs()}"</strong>
   } else {
     <strong>"It’s a draw"</strong>

@@ -4,6 +4,7 @@ import test_tabs { BrowserTab, css, open_blank_tab, wait }
 import ./game { Game }
 import ./scoring { Token }
 import ./point { Point, X, Y }
+import ./series { Series }
 import ./shot { Shot }
 import ./side { Side }
 
@@ -42,7 +43,7 @@ pub fn sample_game(shots: Size) -> Game {
 
 pub fn open_game(game: Game) -> BrowserTab {
   tab = open_blank_tab()
-  tab.store(:session, "game", json.encode(game))
+  tab.store(:session, "series", json.encode(Series { game }))
   tab.set_frame_rate(10)
   tab.visit("/")
   tab

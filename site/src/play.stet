@@ -6,6 +6,7 @@ import ./game { Game }
 import ./layout { print_tokens }
 import ./motion { animate, ease_out }
 import ./scoring { Bands, Token }
+import ./series { Series }
 import ./shot { Shot }
 import ./side { Side }
 import ./slide { Slide, at_rest }
@@ -18,11 +19,13 @@ pub type Phase =
   | counting(done: Size)
   | finished
 
-// Each tab has its own game, which outlasts a reload.
-live saved = storage.slot<Game?>("game", none, area: :session)
+// Each tab has its own series, which outlasts a reload.
+live saved = storage.slot<Series?>("series", none, area: :session)
 
-pub var game = @saved.value else Game(print_tokens(Random.below(1_000_000_000)), :red)
-pub var phase = if @game.turn() is none { Phase.finished } else { Phase.aiming }
+pub var series = @saved.value else Series { game: Game(new_table(), :red) }
+pub var phase = if @series.game.turn() is none { Phase.finished } else { Phase.aiming }
+
+pub live game = @series.game
 
 // Whoever may shoot right now.
 pub live shooter: Side? = if @phase is :aiming { @game.turn() } else { none }
@@ -62,19 +65,32 @@ pub live counted: List<Token> = match @phase {
   else => @game.tokens
 }
 
-pub live leader = @bands.leader(@counted)
+// This is none until the count is over, and after a draw.
+pub live winner: Side? = if @phase is :finished { @bands.leader(@game.tokens) } else { none }
+
+pub fn wins(side: Side) -> Int {
+  @series.earlier_winners.count(earlier => earlier == side) + if @winner == side { 1 } else { 0 }
+}
 
 task save {
-  restart on @game
+  restart on @series
 
-  @saved.set(@game)
+  @saved.set(@series)
+}
+
+pub fn new_table() -> List<Token> { print_tokens(Random.below(1_000_000_000)) }
+
+pub fn next_game(tokens: List<Token>) {
+  if @phase is not :finished { return }
+  @series.next_game(tokens)
+  @phase = :aiming
 }
 
 // The shot counts from the moment that it's taken, so reloading can't take it back.
 pub action shoot(shot: Shot) {
   skip if running
 
-  slide = @game.shoot(shot) else return
+  slide = @series.game.shoot(shot) else return
   await show_slide(slide, seconds: 0.9 + shot.power())
   if @game.turn() is none { await show_ending() } else { @phase = :aiming }
 }

@@ -22,7 +22,7 @@ test "reloading in the middle of a slide doesn't take the shot back" {
 
 test "a save that can't be read gives a new game" {
   tab = open_blank_tab()
-  tab.store(:session, "game", `{"pegs": 3}`)
+  tab.store(:session, "series", `{"game": 3}`)
   tab.visit("/")
   expect tab.count(css(".token")) == 24
 }
@@ -40,4 +40,21 @@ test "after the last shot, the bands snap around the outermost pegs" {
 
   slide_to(tab, :red, -400.0, 0.0)
   expect tab.count(css(".peg")) == 10
+}
+
+test "the same table again swaps who starts, and the win is counted once" {
+  tab = open_game(sample_game(10))
+  before = tab.texts(css(".token"))
+  tab.reload()
+  expect tab.texts(css(".red .wins")) == ["1 win"]
+  tab.click("Same table again")
+  expect tab.texts(css(".wins")) == ["1 win"] and tab.texts(css(".red .wins")) == ["1 win"]
+  expect tab.is_visible("Blue’s shot") and tab.texts(css(".token")) == before
+  expect tab.count(css(".peg")) == 0 and tab.count(css(".band")) == 0
+}
+
+test "the next table is a fresh one" {
+  tab = open_game(sample_game(10))
+  tab.click("Next table")
+  expect tab.count(css(".token")) == 24 and tab.texts(css(".score")) == ["0", "0"]
 }

@@ -2,6 +2,7 @@
 small { flex: none; width: 4.6rem; color: var(--faint); font-size: 0.75rem; line-height: 1.2; text-align: center }
 
 .player {
+  position: relative;
   display: flex;
   align-items: center;
   justify-content: space-between;
@@ -23,6 +24,18 @@ small { flex: none; width: 4.6rem; color: var(--faint); font-size: 0.75rem; line
 .hand { display: flex; gap: 3px }
 .hand i { width: 11px; height: 11px; border-radius: 50%; background: var(--side-light) }
 .hand .spent { background: #ffffff26 }
+
+.wins {
+  position: absolute;
+  bottom: -0.6rem;
+  left: 50%;
+  translate: -50%;
+  padding: 0 0.5rem;
+  border-radius: 1rem;
+  background: var(--gold);
+  color: var(--ink);
+  font: 700 0.7rem / 1rem var(--font-sans);
+}
 
 .score {
   color: var(--side-light);

@@ -29,6 +29,9 @@ view Player(side: Side) {
         for i in 0..pegs_each { <i class.spent={i >= @in_hand}></i> }
       </span>
     </div>
+    if play.wins(side) > 0 {
+      <span class="wins">{play.wins(side).with_noun("win", "wins")}</span>
+    }
     <strong class="score" key={@score}>{words.points(@score)}</strong>
   </div>
 }

@@ -85,7 +85,7 @@ view Receipts() {
       side={side}
       name={side.title}
       haul={play.bands.haul(side, play.counted)}
-      is_winner={play.phase is :finished and play.leader == side}
+      is_winner={play.winner == side}
     />
   }
 }
