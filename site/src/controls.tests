@@ -1,11 +1,11 @@
 import test_tabs { css, open_tab, wait }
 
-import ./helpers { has_peg, pull_for, slide_to }
+import ./helpers { has_peg, open_game, pull_for, sample_game, slide_to }
 
 with test_tabs
 
 test "each player in turn pulls back and lets go" {
-  tab = open_tab("/")
+  tab = open_game(sample_game(0))
   slide_to(tab, :red, -100.0, 200.0)
   expect tab.is_visible(css(".launcher.blue"))
   slide_to(tab, :blue, -300.0, -50.0)

@@ -1,4 +1,4 @@
-import ./helpers { at, shot_to }
+import ./helpers { at, exposed_corner, game_after }
 
 test "the players take turns until each has slid five pegs" (first: Side, shots: [Shot; 11]) {
   var game = Game([], first)
@@ -13,14 +13,10 @@ test "the players take turns until each has slid five pegs" (first: Side, shots:
 }
 
 test "knocking off a corner collapses a rival's band" {
-  var game = Game([Token { center: at(-100, 0), value: 5 }], :red)
-  for target in [at(-300, -200), at(400, 300), at(-300, 200), at(400, -300), at(100, 0)] {
-    _ = game.shoot(shot_to(game.owner(game.pegs.size), target))
-  }
+  var game = game_after(exposed_corner)
+  expect game.bands().score(:red, game.tokens) == 12
 
-  expect game.bands().score(:red, game.tokens) == 5
-
-  _ = game.shoot(Shot { lane: 0, forward: 1400 })
-  expect game.survivors(:red) == [at(-300, -200), at(-300, 200)]
+  _ = game.shoot(Shot { lane: 0, forward: 1200 })
+  expect game.survivors(:red) == [at(100, -200), at(100, 200)]
   expect game.bands().score(:red, game.tokens) == 0
 }

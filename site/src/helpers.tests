@@ -7,11 +7,12 @@ import ./point { Point, X, Y }
 import ./series { Series }
 import ./shot { Shot }
 import ./side { Side }
+import ./surface { Surface }
 
 pub fn at(x: X, y: Y) -> Point { Point { x, y } }
 
 // A shot straight down the table, from a rail that's 506 from the middle.
-pub fn shot_to(side: Side, target: Point) -> Shot {
+fn shot_to(side: Side, target: Point) -> Shot {
   Shot { lane: target.y * side.forward, forward: 506 + target.x * side.forward }
 }
 
@@ -35,15 +36,20 @@ pub const ten_places = [
 ]
 
 // The game after this many of those shots.
-pub fn sample_game(shots: Size) -> Game {
+pub fn sample_game(shots: Size) -> Game { game_after(ten_places[..shots]) }
+
+// Red has +5, −2 and +9, but Blue can knock off the first peg with a hard shot down the middle.
+pub const exposed_corner = [at(-400, 0), at(400, 300), at(100, -200), at(400, -300), at(100, 200)]
+
+pub fn game_after(places: [Point]) -> Game {
   var game = Game(tokens, :red)
-  for id, place in ten_places[..shots] { _ = game.shoot(shot_to(game.owner(id), place)) }
+  for id, place in places { _ = game.shoot(shot_to(game.owner(id), place)) }
   game
 }
 
-pub fn open_game(game: Game) -> BrowserTab {
+pub fn open_game(game: Game, surface: Surface = :polished) -> BrowserTab {
   tab = open_blank_tab()
-  tab.store(:session, "series", json.encode(Series { game }))
+  tab.store(:session, "series", json.encode(Series { game, surface }))
   tab.set_frame_rate(10)
   tab.visit("/")
   tab

@@ -1,6 +1,4 @@
-.arrow, .spring { fill: none; stroke-linecap: round; stroke-linejoin: round }
-.arrow { stroke: var(--side); stroke-width: 5 }
-.spring { stroke: #e6c98a; stroke-width: 3 }
+.spring { fill: none; stroke: #e6c98a; stroke-width: 3; stroke-linejoin: round }
 .knob { fill: var(--side); stroke: var(--side-light); stroke-width: 2 }
 
 .beacon {

@@ -12,7 +12,6 @@ pub view Launcher(side: Side, lane: Lane, shot: Shot?) {
     if shot is some(aimed) {
       <g transform="rotate({as_seen_by(side, aimed.travel()).angle().to_degrees()})">
         <Spring length={20.0 + 135.0 * aimed.power()}/>
-        <path class="arrow" d="M 36 0 h {24.0 + 60.0 * aimed.power()} m -12 -10 l 12 10 l -12 10"/>
       </g>
     } else {
       <circle class="beacon" r={peg_radius}/>

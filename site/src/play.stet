@@ -1,4 +1,5 @@
 // The game that's on the table, and how far the page has got in showing it.
+import random
 import storage
 
 import ./band { Band }
@@ -22,7 +23,7 @@ pub type Phase =
 // Each tab has its own series, which outlasts a reload.
 live saved = storage.slot<Series?>("series", none, area: :session)
 
-pub var series = @saved.value else Series { game: Game(new_table(), :red) }
+pub var series = @saved.value else Series { game: Game(new_table(), :red), surface: :worn }
 pub var phase = if @series.game.turn() is none { Phase.finished } else { Phase.aiming }
 
 pub live game = @series.game
@@ -78,7 +79,9 @@ task save {
   @saved.set(@series)
 }
 
-pub fn new_table() -> List<Token> { print_tokens(Random.below(1_000_000_000)) }
+pub fn new_table() -> List<Token> { print_tokens(new_seed()) }
+
+pub fn new_seed() -> Int { Random.below(1_000_000_000) }
 
 pub fn next_game(tokens: List<Token>) {
   if @phase is not :finished { return }
@@ -87,9 +90,11 @@ pub fn next_game(tokens: List<Token>) {
 }
 
 // The shot counts from the moment that it's taken, so reloading can't take it back.
-pub action shoot(shot: Shot) {
+pub action shoot(aimed: Shot) {
   skip if running
 
+  var rng = random.new(new_seed())
+  shot = @series.surface.disturb(aimed, edit rng)
   slide = @series.game.shoot(shot) else return
   await show_slide(slide, seconds: 0.9 + shot.power())
   if @game.turn() is none { await show_ending() } else { @phase = :aiming }

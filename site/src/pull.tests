@@ -16,7 +16,7 @@ test "a pull on the board is finer, and leaves the peg in its lane" {
 }
 
 test "a wild pull stays on the rail, and has no more than full power" {
-  expect pull_along([(-506.0, 390.0), (-9000.0, 390.0)]).shot() == Shot { lane: 320, forward: 1400 }
+  expect pull_along([(-506.0, 390.0), (-9000.0, 390.0)]).shot() == Shot { lane: 320, forward: 1200 }
 }
 
 test "a tap, a push and a pull that's taken back aren't shots" {

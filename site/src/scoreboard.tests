@@ -1,6 +1,6 @@
 import test_tabs { becomes_true, css }
 
-import ./helpers { open_game, sample_game, slide_to }
+import ./helpers { exposed_corner, game_after, open_game, sample_game, slide_to }
 import ./shot { Shot }
 
 with test_tabs
@@ -25,8 +25,9 @@ test "a token in both outlines is struck out, and scores for neither" {
 }
 
 test "knocking a corner off the board takes its score away" {
-  tab = open_game(sample_game(5))
-  slide_to(tab, :blue, -800.0, 200.0)
+  tab = open_game(game_after(exposed_corner))
+  expect tab.texts(css(".red .score")) == ["12"]
+  slide_to(tab, :blue, -800.0, 0.0)
   expect tab.count(css(".peg.red")) == 2 and tab.count(css(".token.red")) == 0
   expect tab.texts(css(".red .score")) == ["0"]
 }
@@ -47,7 +48,7 @@ test "the tokens are counted from nothing, and only then is there a winner" {
 
 test "a game in which every peg is lost is a draw" {
   var game = sample_game(0)
-  for _ in 0..9 { _ = game.shoot(Shot { lane: 0, forward: 1400 }) }
+  for _ in 0..9 { _ = game.shoot(Shot { lane: 0, forward: 1200 }) }
   tab = open_game(game)
   slide_to(tab, :blue, -800.0, 0.0)
   expect becomes_true(10s, () => tab.is_visible("It’s a draw"))

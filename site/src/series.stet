@@ -4,8 +4,9 @@ import json { Json }
 import ./game { Game }
 import ./scoring { Token }
 import ./side { Side }
+import ./surface { Surface }
 
-pub data Series { game: Game, earlier_winners: List<Side> = [] }
+pub data Series { game: Game, surface: Surface, earlier_winners: List<Side> = [] }
 pub Series is Json
 
 // The last shot is an advantage, so the players take turns to have it.

@@ -11,7 +11,7 @@ pub const rail_setback = 56
 pub const rail_half_length = 320
 
 pub const shortest_reach = 70
-pub const longest_reach = 1400
+pub const longest_reach = 1200
 
 pub type Lane = Int where -rail_half_length <= it <= rail_half_length
 pub type Forward = Int where shortest_reach <= it <= longest_reach

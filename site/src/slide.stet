@@ -9,7 +9,11 @@ import ./side { Side }
 import ./vector { Vector }
 
 // The share of their closing speed with which two pegs part.
-const bounce = 0.85
+const bounce = 0.25
+
+// The pegs are heavy, and the table soaks up this share of the momentum in a knock.
+// With much less, knocking pegs off is always the best play, and games end with no bands.
+const thud = 0.7
 
 // Pegs that close more slowly than this only brush, so that a cluster can't rattle for ever.
 const gentlest_knock = 0.25
@@ -141,9 +145,13 @@ fn time_to_meet(a: Body, b: Body) -> F64? {
 // The pegs weigh the same, and push each other only along the line between their centers.
 fn collide(edit bodies: List<Body>, a: Size, b: Size) -> Incident {
   normal = (bodies[b].place - bodies[a].place).unit()
-  speed = (bodies[a].velocity - bodies[b].velocity).dot(normal)
-  push = normal * (speed * (1.0 + bounce) / 2.0)
-  bodies[a].velocity -= push
-  bodies[b].velocity += push
+  (speed_a, speed_b) = (bodies[a].velocity.dot(normal), bodies[b].velocity.dot(normal))
+  speed = speed_a - speed_b
+  average = (speed_a + speed_b) / 2.0
+
+  // A gentle touch between two fast pegs makes only a gentle thud.
+  together = average - thud * average.clamp(-speed / 2.0, speed / 2.0)
+  bodies[a].velocity += normal * (together - bounce * speed / 2.0 - speed_a)
+  bodies[b].velocity += normal * (together + bounce * speed / 2.0 - speed_b)
   :knock(bodies[a].place + normal * peg_radius, speed)
 }

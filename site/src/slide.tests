@@ -18,13 +18,13 @@ test "a peg survives on the very edge, and is lost just past it" {
   expect outcome([], :red, Shot { lane: 0, forward: 500, sideways: -351 }) == [none]
 }
 
-// They touch after 454, and the 400 that's left is shared out as 370 and 30.
-test "a square hit passes on most of the travel" {
-  expect outcome([at(0, 0)], :red, Shot { lane: 0, forward: 854 }) == [at(370, 0), at(-22, 0)]
+// They touch after 454, with 400 to go. The thud leaves them 60 each, and they part by 100.
+test "a square hit shoves a peg along, and all but stops the shooter" {
+  expect outcome([at(0, 0)], :red, Shot { lane: 0, forward: 854 }) == [at(110, 0), at(-42, 0)]
 }
 
 test "a hard hit knocks a peg off, through another" {
-  after = outcome([at(0, 0), none, at(200, 0)], :red, Shot { lane: 0, forward: 1400 })
+  after = outcome([at(380, 0), none, at(440, 0)], :red, Shot { lane: 0, forward: 1200 })
   expect after.map(peg => peg is not none) == [true, false, false, true]
 }
 
@@ -34,9 +34,7 @@ test "a peg that's stopped short of the board is seen to be lost" {
 }
 
 test "a glancing hit sends the pegs to either side, and a near miss does nothing" {
-  [some(struck), some(shooter)] =
-    outcome([at(0, 30)], :red, Shot { lane: 0, forward: 700 }) else panic("a peg was lost")
-  expect struck.y > 100 and shooter.y < -70
+  expect outcome([at(0, 30)], :red, Shot { lane: 0, forward: 700 }) == [at(43, 61), at(40, -109)]
   expect outcome([at(0, 53)], :red, Shot { lane: 0, forward: 706 }) == [at(0, 53), at(200, 0)]
 }
 
@@ -72,4 +70,9 @@ test "every slide ends, even if pegs start on top of each other" (
   shot: Shot,
 ) {
   expect Slide(pegs, side, shot).legs.size < 200
+}
+
+test "pegs that are wedged together don't rattle" {
+  expect Slide([at(0, 4), at(11, 2), at(0, 1)], :blue, Shot { lane: 0, forward: 444 }).legs.size
+    < 200
 }

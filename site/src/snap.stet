@@ -46,7 +46,8 @@ fn closing(band: Band, openness: F64) -> List<Vector> {
   List.filled_by(hoop_samples, i => {
     direction = Vector.at_angle(tau * F64(i) / F64(hoop_samples))
     loose = middle + (on_hoop(direction) - middle) * openness
-    (pegs + [loose]).max_by(place => place.dot(direction)) else loose
+    peg = pegs.max_by(place => place.dot(direction)) else loose
+    if peg.dot(direction) > loose.dot(direction) { peg } else { loose }
   })
 }
 

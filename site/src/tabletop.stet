@@ -1,6 +1,7 @@
 // The table and all that's on it.
 import ./controls
 import ./frame { Frame }
+import ./guide { Guide }
 import ./launcher { Launcher }
 import ./pegs { Knocks, PegInPlay }
 import ./play
@@ -42,6 +43,9 @@ pub view Tabletop() {
         <Print/>
         <Pieces/>
         if play.shooter is some(side) {
+          if controls.shot is some(shot) {
+            <Guide game={play.game} side={side} shot={shot} surface={play.series.surface}/>
+          }
           <Launcher key={side} side={side} lane={controls.lane} shot={controls.shot}/>
         }
         if play.phase is :counting(_) | :finished { <Receipts/> }

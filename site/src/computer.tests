@@ -1,0 +1,45 @@
+import ./helpers { sample_game }
+import ./layout { print_tokens }
+
+fn play_out(red: Level, blue: Level, seed: Int) -> Game {
+  var game = Game(print_tokens(seed), if seed % 2 == 0 { :red } else { :blue })
+  var rng = random.new(seed)
+  while game.turn() is some(side) {
+    shot = choose_shot(game, side, if side == :red { red } else { blue }, :worn, rng.below(9999))
+    _ = game.shoot(Surface.worn.disturb(shot, edit rng))
+  }
+
+  game
+}
+
+fn wins_in_thirty(level: Level, rival: Level) -> Int {
+  games = List.filled_by(30, seed => play_out(level, rival, seed))
+  games.count(game => game.bands().leader(game.tokens) == Side.red)
+}
+
+test "each level wins most of its games against the one below" {
+  set_time_limit(120s)
+  expect wins_in_thirty(:regular, :rookie) > 15
+  expect wins_in_thirty(:shark, :regular) > 15
+}
+
+// Reaching round the +7 is worth 7 points, so it should find at least that.
+test "with the last shot, it closes the gap" {
+  var game = sample_game(9)
+  lead = game.bands().score(:red, game.tokens) - game.bands().score(:blue, game.tokens)
+  _ = game.shoot(choose_shot(game, :blue, :shark, :polished, each(0..5)))
+  expect game.bands().score(:red, game.tokens) - game.bands().score(:blue, game.tokens) <= lead - 7
+}
+
+test "it has a shot that's no harder than a person's, whatever has happened" (
+  shots: [Shot; 9],
+  taken: u8,
+  level: Level,
+  seed: Int,
+) {
+  set_time_limit(120s)
+  var game = Game(print_tokens(seed), :red)
+  for shot in shots[..taken % 10] { _ = game.shoot(shot) }
+  shot = choose_shot(game, game.owner(game.pegs.size), level, :worn, seed)
+  expect shot.travel().length() < 1203.0
+}
