@@ -42,6 +42,11 @@ h1 {
   line-height: 1.1;
 }
 
+.tools { display: flex; grid-area: tools; gap: 0.25rem; align-items: center; justify-content: end }
+
+dialog { width: 38rem; border-color: #ffffff24; background: #1b2c29; color: var(--paper) }
+dialog h2 { font-size: 1.4rem }
+
 @media (width < 62rem) {
   .room {
     grid-template:

@@ -6,8 +6,14 @@ pub view Caption() {
   <footer>
     <p role="status">
       if play.shooter is some(side) {
-        <strong class={side.name}>"{side.title}’s shot"</strong>
-        <span>{words.advice(play.game, side)}</span>
+        <strong class={side.name}>{words.whose_shot(play.series, side)}</strong>
+        <span>
+          if play.is_computers_shot {
+            "It’s lining one up…"
+          } else {
+            {words.advice(play.game, side)}
+          }
+        </span>
       } else if play.phase is :finished {
         <Verdict/>
       } else if play.seconds_fixed is not none {
@@ -30,7 +36,7 @@ view Verdict() {
   live blue = play.bands.score(:blue, play.game.tokens)
 
   if play.winner is some(side) {
-    <strong class={side.name}>"{side.title} wins by {(@red - @blue).abs()}"</strong>
+    <strong class={side.name}>{words.victory(play.series, side, (@red - @blue).abs())}</strong>
   } else {
     <strong>"It’s a draw"</strong>
   }

@@ -22,13 +22,13 @@ pub live shot: Shot? = match @grip {
 }
 
 pub fn press(pointer: Int, place: Vector) {
-  side = play.shooter else return
+  side = play.person_to_shoot else return
   if @grip is :pulling(holder, _) and holder != pointer { return }
   @grip = :pulling(pointer, Pull(as_seen_by(side, place), @lane))
 }
 
 pub fn drag(pointer: Int, place: Vector) {
-  side = play.shooter else return
+  side = play.person_to_shoot else return
   if edit @grip is :pulling(holder, pull) and holder == pointer {
     pull.move_to(as_seen_by(side, place))
   }

@@ -21,7 +21,7 @@ test "a tap on the deck only moves the peg along the rail" {
 }
 
 test "a pull that starts while pegs are sliding isn't the next player's shot" {
-  tab = open_tab("/")
+  tab = open_game(sample_game(0))
   pull_for(tab, :red, 0.0, 100.0)
   tab.pointer_up()
   pull_for(tab, :blue, 0.0, -100.0)

@@ -3,6 +3,7 @@ import random
 import storage
 
 import ./band { Band }
+import ./computer { Level }
 import ./game { Game }
 import ./layout { print_tokens }
 import ./motion { animate, ease_out }
@@ -12,6 +13,7 @@ import ./shot { Shot }
 import ./side { Side }
 import ./slide { Slide, at_rest }
 import ./snap
+import ./surface { Surface }
 
 pub type Phase =
   | aiming
@@ -23,13 +25,15 @@ pub type Phase =
 // Each tab has its own series, which outlasts a reload.
 live saved = storage.slot<Series?>("series", none, area: :session)
 
-pub var series = @saved.value else Series { game: Game(new_table(), :red), surface: :worn }
+pub var series = @saved.value else new_series(Level.regular, :worn)
 pub var phase = if @series.game.turn() is none { Phase.finished } else { Phase.aiming }
 
 pub live game = @series.game
 
 // Whoever may shoot right now.
 pub live shooter: Side? = if @phase is :aiming { @game.turn() } else { none }
+pub live is_computers_shot = @shooter is some(side) and @series.is_computer(side)
+pub live person_to_shoot: Side? = if @is_computers_shot { none } else { @shooter }
 
 // How long ago the pegs were fixed, if they have been.
 pub live seconds_fixed: F64? = match @phase {
@@ -82,6 +86,16 @@ task save {
 pub fn new_table() -> List<Token> { print_tokens(new_seed()) }
 
 pub fn new_seed() -> Int { Random.below(1_000_000_000) }
+
+fn new_series(computer: Level?, surface: Surface) -> Series {
+  Series { game: Game(new_table(), :red), computer, surface }
+}
+
+pub fn start_series(computer: Level?, surface: Surface) {
+  shoot.stop()
+  @series = new_series(computer, surface)
+  @phase = :aiming
+}
 
 pub fn next_game(tokens: List<Token>) {
   if @phase is not :finished { return }

@@ -24,7 +24,7 @@ view Player(side: Side) {
 
   <div class="player {side.name}" class.up={play.shooter == side}>
     <div class="who">
-      <b>{side.title}</b>
+      <b>{words.name(play.series, side)}</b>
       <span class="hand" role="img" aria-label="{@in_hand.with_noun("peg", "pegs")} left">
         for i in 0..pegs_each { <i class.spent={i >= @in_hand}></i> }
       </span>

@@ -3,6 +3,7 @@ import ./controls
 import ./frame { Frame }
 import ./guide { Guide }
 import ./launcher { Launcher }
+import ./opponent
 import ./pegs { Knocks, PegInPlay }
 import ./play
 import ./receipt { Receipt }
@@ -10,6 +11,7 @@ import ./rubber { Outline, RubberBand, Territory }
 import ./scenery { Scenery }
 import ./side { Side }
 import ./tokens { PrintedToken }
+import ./words
 
 var framing = Frame.fitting(Window.size())
 
@@ -30,7 +32,7 @@ pub view Tabletop() {
       viewBox={@framing.view_box()}
       role="img"
       aria-label="The table"
-      class.ready={play.shooter is not none}
+      class.ready={play.person_to_shoot is not none}
       class.pulling={controls.is_pulling}
       on.pointerdown={if event.button == 0 { controls.press(event.id, @framing.locate(event)) }}
       on.pointermove={controls.drag(event.id, @framing.locate(event))}
@@ -42,12 +44,7 @@ pub view Tabletop() {
         <Scenery/>
         <Print/>
         <Pieces/>
-        if play.shooter is some(side) {
-          if controls.shot is some(shot) {
-            <Guide game={play.game} side={side} shot={shot} surface={play.series.surface}/>
-          }
-          <Launcher key={side} side={side} lane={controls.lane} shot={controls.shot}/>
-        }
+        if play.shooter is some(side) { <NextShot key={side} side={side}/> }
         if play.phase is :counting(_) | :finished { <Receipts/> }
       </g>
     </svg>
@@ -83,11 +80,22 @@ view Pieces() {
   }
 }
 
+view NextShot(side: Side) {
+  if play.is_computers_shot {
+    <Launcher side={side} lane={opponent.lane} shot={opponent.shot}/>
+  } else {
+    if controls.shot is some(shot) {
+      <Guide game={play.game} side={side} shot={shot} surface={play.series.surface}/>
+    }
+    <Launcher side={side} lane={controls.lane} shot={controls.shot}/>
+  }
+}
+
 view Receipts() {
   for side in Side.all {
     <Receipt
       side={side}
-      name={side.title}
+      name={words.name(play.series, side)}
       haul={play.bands.haul(side, play.counted)}
       is_winner={play.winner == side}
     />

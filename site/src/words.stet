@@ -1,5 +1,6 @@
 // What the page says.
 import ./game { Game, pegs_each }
+import ./series { Series }
 import ./side { Side }
 
 // A token's value, which always has its sign.
@@ -12,6 +13,22 @@ pub fn points(value: Int) -> Text {
 }
 
 expect [signed(3), signed(-4), signed(0), points(3)] == ["+3", "−4", "0", "3"]
+
+pub fn name(series: Series, side: Side) -> Text {
+  if series.computer is none { return side.title }
+  if series.is_computer(side) { "Computer" } else { "You" }
+}
+
+pub fn whose_shot(series: Series, side: Side) -> Text {
+  if is_solo_player(series, side) { "Your shot" } else { "{name(series, side)}’s shot" }
+}
+
+pub fn victory(series: Series, side: Side, margin: Int) -> Text {
+  verb = if is_solo_player(series, side) { "win" } else { "wins" }
+  "{name(series, side)} {verb} by {margin}"
+}
+
+fn is_solo_player(series: Series, side: Side) -> Bool { series.is_computer(side.other()) }
 
 // The most useful thing to tell the player whose shot it is.
 pub fn advice(game: Game, side: Side) -> Str {

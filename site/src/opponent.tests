@@ -1,0 +1,45 @@
+import test_tabs { becomes_true, css, open_tab, wait }
+
+import ./helpers { pull_for }
+
+with test_tabs
+
+test "the computer answers each shot to the end, and opens the next game" {
+  set_time_limit(120s)
+  tab = open_tab("/")
+  tab.set_frame_rate(5)
+  for (x, y) in [(-350.0, -250.0), (-350.0, 250.0), (200.0, 0.0), (0.0, 180.0), (0.0, -180.0)] {
+    expect becomes_true(10s, () => tab.is_visible("Your shot"))
+    pull_for(tab, :red, x, y)
+    tab.pointer_up()
+  }
+
+  expect becomes_true(30s, () => tab.is_visible("final score"))
+  expect tab.count(css(".spent")) == 10 and tab.texts(css(".name")) == ["You", "Computer"]
+
+  tab.click("Next table")
+  expect tab.is_visible("Computer’s shot")
+  expect becomes_true(10s, () => tab.is_visible("Your shot"))
+  expect tab.count(css(".blue .spent")) == 1
+}
+
+test "a person can't take the computer's shot" {
+  tab = open_tab("/")
+  pull_for(tab, :red, 0.0, 0.0)
+  tab.pointer_up()
+  expect becomes_true(5s, () => tab.is_visible("Computer’s shot"))
+  pull_for(tab, :blue, 0.0, 100.0)
+  tab.pointer_up()
+  expect tab.count(css(".blue .spent")) == 0
+}
+
+test "a new match drops the shot that the computer was lining up" {
+  tab = open_tab("/")
+  pull_for(tab, :red, 0.0, 0.0)
+  tab.pointer_up()
+  expect becomes_true(5s, () => tab.is_visible("Computer’s shot"))
+  tab.click("New match")
+  tab.click("Start match")
+  wait(5s)
+  expect tab.is_visible("Your shot") and tab.count(css(".spent")) == 0
+}

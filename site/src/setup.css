@@ -1,0 +1,17 @@
+fieldset { display: grid; grid-template-columns: repeat(auto-fit, minmax(13rem, 1fr)); gap: 0.5rem }
+
+label {
+  display: flex;
+  gap: 0.6rem;
+  align-items: center;
+  width: auto;
+  margin: 0;
+  padding: 0.6rem 0.75rem;
+  border: 1px solid #ffffff2b;
+  border-radius: var(--radius);
+  cursor: pointer;
+}
+
+label:has(:checked) { border-color: var(--gold); background: #f5c04a1a }
+span { display: grid; flex: 1 }
+small { color: var(--faint) }

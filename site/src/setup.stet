@@ -1,0 +1,81 @@
+// The dialog that starts a new match.
+import widgets/dialog
+
+import ./computer { Level }
+import ./play
+import ./surface { Surface }
+
+table level_hint(level: Level) -> Str {
+  :rookie  => "Hopes for the best, and never aims at you."
+  :regular => "Makes a plan, and takes the odd swipe."
+  :shark   => "Plans hard, and goes for your corners."
+}
+
+table surface_hint(surface: Surface) -> Str {
+  :worn     => "Pegs drift a little, so long shots are a gamble."
+  :polished => "Every peg goes exactly where it’s aimed."
+}
+
+pub view Setup(on.close) {
+  var computer = play.series.computer
+  var surface = play.series.surface
+
+  fn start() {
+    play.start_series(@computer, @surface)
+    on.close()
+  }
+
+  <dialog.Dialog aria-label="New match" on.close={on.close()}>
+    <form on.submit={start()}>
+      <h2>"New match"</h2>
+      <fieldset>
+        <legend>"Opponent"</legend>
+        <Choice title="A friend" hint="Take turns on this screen.">
+          <input
+            type="radio"
+            name="opponent"
+            id="friend"
+            checked={@computer is none}
+            on.change={@computer = none}
+          />
+        </Choice>
+        for level in Level.all {
+          <Choice title="{level.title} computer" hint={level_hint(level)}>
+            <input
+              type="radio"
+              name="opponent"
+              id={level.name}
+              checked={@computer == level}
+              on.change={@computer = level}
+            />
+          </Choice>
+        }
+      </fieldset>
+      <fieldset>
+        <legend>"Table"</legend>
+        for choice in Surface.all {
+          <Choice title={choice.title} hint={surface_hint(choice)}>
+            <input
+              type="radio"
+              name="surface"
+              id={choice.name}
+              checked={@surface == choice}
+              on.change={@surface = choice}
+            />
+          </Choice>
+        }
+      </fieldset>
+      <footer>
+        <button type="button" on.click={on.close()}>"Keep playing"</button>
+        <button class="primary">"Start match"</button>
+      </footer>
+    </form>
+  </dialog.Dialog>
+}
+
+view Choice(title: Str, hint: Str, children: view()) {
+  <label>
+    children()
+    <span><b>{title}</b><small>{hint}</small></span>
+  </label>
+}

@@ -1,0 +1,38 @@
+import test_tabs { css, open_tab, wait }
+
+import ./helpers { has_peg, open_game, pull_for, sample_game, slide_to }
+
+with test_tabs
+
+test "two friends can play on a polished table, even after a reload" {
+  tab = open_tab("/")
+  tab.click("New match")
+  tab.click(css("#friend"))
+  tab.click(css("#polished"))
+  tab.click("Start match")
+  tab.reload()
+  slide_to(tab, :red, 400.0, 100.0)
+  wait(5s)
+  expect has_peg(tab, :red, 400, 100) and tab.is_visible("Blue’s shot")
+}
+
+test "backing out of the dialog changes nothing" {
+  tab = open_game(sample_game(4))
+  tab.click("New match")
+  tab.click(css("#shark"))
+  tab.click("Keep playing")
+  expect tab.count(css(".peg")) == 4 and tab.is_visible("Red’s shot")
+  tab.click("New match")
+  expect tab.is_checked(css("#friend"))
+}
+
+test "a new match cuts short the slide, the snap or the count" {
+  tab = open_game(sample_game(9))
+  pull_for(tab, :blue, 100.0, 300.0)
+  tab.pointer_up()
+  wait(each(300ms, 3s, 5s))
+  tab.click("New match")
+  tab.click("Start match")
+  wait(10s)
+  expect tab.is_visible("Red’s shot") and tab.count(css(".peg, .band, .receipt, .wins")) == 0
+}
