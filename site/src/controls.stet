@@ -1,10 +1,14 @@
 // How a person lines up a shot.
 import ./play
+import ./point { half_length }
 import ./pull { Pull }
-import ./shot { Lane, Shot, as_seen_by }
+import ./shot { Lane, Shot, as_seen_by, nearest_lane, rail_setback }
 import ./vector { Vector }
 
-type Grip = idle(Lane) | pulling(pointer: Int, pull: Pull)
+type Grip = idle(Lane) | pulling(pointer: Int, pull: Pull) | keyed(Shot)
+
+// The first arrow key starts from a shot this long, which is level with the middle of the board.
+const opening_reach = half_length + rail_setback
 
 var grip = Grip.idle(0)
 
@@ -13,12 +17,14 @@ pub live is_pulling = @grip is :pulling(_, _)
 pub live lane: Lane = match @grip {
   :idle(lane) => lane
   :pulling(_, pull) => pull.lane
+  :keyed(shot) => shot.lane
 }
 
 // The shot that's lined up.
 pub live shot: Shot? = match @grip {
   :idle(_) => none
   :pulling(_, pull) => pull.shot()
+  :keyed(shot) => shot
 }
 
 pub fn press(pointer: Int, place: Vector) {
@@ -38,7 +44,19 @@ pub fn release(pointer: Int) {
   if @grip is :pulling(holder, _) and holder == pointer { let_go() }
 }
 
-fn let_go() {
+pub fn move_aim(step: Vector) {
+  side = play.person_to_shoot else return
+  current = @shot else Shot { lane: @lane, forward: opening_reach }
+  @grip = :keyed(Shot.nearest(@lane, current.travel() + as_seen_by(side, step)))
+}
+
+pub fn move_along_rail(distance: F64) {
+  side = play.person_to_shoot else return
+  moved = nearest_lane(F64(@lane) + distance * F64(side.forward))
+  @grip = if @shot is some(shot) { :keyed(Shot { ..shot, lane: moved }) } else { :idle(moved) }
+}
+
+pub fn let_go() {
   lined_up = @shot else return cancel()
   play.shoot(lined_up)
   @grip = :idle(0)

@@ -40,3 +40,16 @@ test "neither a second finger nor an interrupted touch takes the shot" {
   tab.cancel_touch()
   expect tab.count(css(".spring")) == 0 and tab.count(css(".peg")) == 0
 }
+
+test "on a phone, Red pulls down to shoot up the screen" {
+  tab = open_game(sample_game(0))
+  tab.resize(390, 800)
+  tab.finger_down(css("#table"), 100.0, 506.0)
+
+  // It pulls straight at first, since until then a sideways move carries the peg along the rail.
+  tab.finger_move(css("#table"), 100.0, 576.0)
+  tab.finger_move(css("#table"), 110.0, 576.0)
+  tab.finger_up()
+  wait(3s)
+  expect has_peg(tab, :red, -36, 20)
+}

@@ -13,7 +13,7 @@ import ./side { Side }
 import ./tokens { PrintedToken }
 import ./words
 
-var framing = Frame.fitting(Window.size())
+pub var framing = Frame.fitting(Window.size())
 
 task follow_window {
   loop {
@@ -30,13 +30,15 @@ pub view Tabletop() {
       class.standing={@framing == :tall}
       style.--aspect={@framing.half_across / @framing.half_down}
       viewBox={@framing.view_box()}
-      role="img"
-      aria-label="The table"
+      role="application"
+      aria-label="The table. Aim with the arrow keys, and shoot with Space."
+      tabindex="0"
       class.ready={play.person_to_shoot is not none}
       class.pulling={controls.is_pulling}
       on.pointerdown={if event.button == 0 { controls.press(event.id, @framing.locate(event)) }}
       on.pointermove={controls.drag(event.id, @framing.locate(event))}
       on.pointerup={controls.release(event.id)}
+      on.blur={controls.cancel()}
       on.pointercancel={controls.cancel()}
       on.contextmenu.prevent={if not event.touch { controls.cancel() }}
     >

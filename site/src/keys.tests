@@ -1,0 +1,47 @@
+import test_tabs { css, wait }
+
+import ./helpers { has_peg, open_game, pull_for, sample_game }
+
+with test_tabs
+
+test "the keys move the same way on the screen for both players" {
+  tab = open_game(sample_game(0))
+  for key in ["w", "w", "right", "up", "shift+left", "space"] { tab.press(key) }
+  wait(3s)
+  for key in ["left", "down", "s", "shift+down", "enter"] { tab.press(key) }
+  wait(3s)
+  expect has_peg(tab, :red, 18, -60) and has_peg(tab, :blue, -20, 42)
+}
+
+test "when the table stands up, up is away from Red" {
+  tab = open_game(sample_game(0))
+  tab.resize(390, 800)
+  for key in ["up", "up", "right", "space"] { tab.press(key) }
+  wait(3s)
+  expect has_peg(tab, :red, 40, 20)
+}
+
+test "Space doesn't shoot until there's an aim, or shoot twice" {
+  tab = open_game(sample_game(0))
+  for key in ["space", "right", "space", "right", "space"] { tab.press(key) }
+  wait(3s)
+  tab.press("space")
+  expect tab.count(css(".spent")) == 1
+}
+
+test "Escape abandons a pull" {
+  tab = open_game(sample_game(0))
+  pull_for(tab, :red, 0.0, 0.0)
+  tab.press("escape")
+  tab.pointer_up()
+  expect tab.count(css(".spent")) == 0
+}
+
+test "an aim doesn't carry over into a new match" {
+  tab = open_game(sample_game(1))
+  tab.press("left")
+  expect tab.count(css(".guide")) == 1
+  tab.click("New match")
+  tab.click("Start match")
+  expect tab.count(css(".guide")) == 0
+}
