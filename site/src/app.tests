@@ -15,3 +15,11 @@ test "the table stands up on a phone, and fits" {
   expect box.height > box.width > 320.0 and box.y + box.height <= 800.0
   expect not tab.overflows_horizontally(css("html"))
 }
+
+test "muting the sound outlasts a reload" {
+  tab = open_tab("/")
+  expect tab.attribute("Mute", "aria-pressed") == "false"
+  tab.click("Mute")
+  tab.reload()
+  expect tab.attribute("Mute", "aria-pressed") == "true"
+}

@@ -11,8 +11,9 @@ import ./scoring { Bands, Token }
 import ./series { Series }
 import ./shot { Shot }
 import ./side { Side }
-import ./slide { Slide, at_rest }
+import ./slide { Incident, Slide, at_rest }
 import ./snap
+import ./sound
 import ./surface { Surface }
 
 pub type Phase =
@@ -111,23 +112,59 @@ pub action shoot(aimed: Shot) {
   shot = @series.surface.disturb(aimed, edit rng)
   slide = @series.game.shoot(shot) else return
   await show_slide(slide, seconds: 0.9 + shot.power())
-  if @game.turn() is none { await show_ending() } else { @phase = :aiming }
-}
-
-fn show_ending() {
-  await animate(snap.both_still_at, time => { @phase = :snapping(time * snap.both_still_at) })
-  for done in 0..=@scoring_tokens.size {
-    @phase = :counting(done)
-    await sleep(220ms)
+  if @game.turn() is not none {
+    @phase = :aiming
+  } else {
+    await show_snap()
+    await show_count()
+    @phase = :finished
   }
-
-  await sleep(300ms)
-  @phase = :finished
 }
 
 fn show_slide(slide: Slide, seconds: F64) {
-  await animate(seconds, time => { @phase = :sliding(slide, ease_out(time)) })
+  var shown = -1.0
+  await animate(seconds, time => {
+    progress = ease_out(time)
+    for leg in slide.legs {
+      if shown < leg.start <= progress { sound_off(leg.incident) }
+    }
+
+    shown = progress
+    @phase = :sliding(slide, progress)
+  })
 
   // This gives a peg that fell late the time to drop out of sight.
   if slide.legs.any(leg => leg.incident is :fall and leg.start > 0.95) { await sleep(400ms) }
+}
+
+fn sound_off(incident: Incident) {
+  match incident {
+    :launch => sound.launch()
+    :knock(_, speed) => sound.knock(speed)
+    :fall => sound.fall()
+  }
+}
+
+fn show_snap() {
+  var shown = 0.0
+  await animate(snap.both_still_at, time => {
+    seconds = time * snap.both_still_at
+    if Side.all.any(side => shown < snap.appears_at(side) + snap.caught_at <= seconds) {
+      sound.twang()
+    }
+
+    shown = seconds
+    @phase = :snapping(seconds)
+  })
+}
+
+fn show_count() {
+  @phase = :counting(0)
+  for i, token in copy @scoring_tokens {
+    await sleep(220ms)
+    @phase = :counting(i + 1)
+    sound.count(token.value)
+  }
+
+  await sleep(500ms)
 }

@@ -1,0 +1,66 @@
+// The game's sounds, which are all made from short tones.
+import browser
+import storage
+
+live muting = storage.slot("muted", false)
+pub live is_muted = @muting.value
+
+var audio: AudioContext? = none
+
+pub fn toggle() { @muting.set(not @is_muted) }
+
+// A browser allows sound only after a press, so call this from one.
+pub fn wake() {
+  if @audio is none and window.supports("AudioContext") { @audio = AudioContext() }
+}
+
+pub fn launch() {
+  play(Tone { from: 210.0, to: 70.0, seconds: 0.16, volume: 0.3 })
+}
+
+pub fn knock(speed: F64) {
+  volume = min(0.05 + speed / 2000.0, 0.35)
+  play(Tone { from: 1900.0, to: 1400.0, seconds: 0.05, volume })
+  play(Tone { from: 320.0, to: 180.0, seconds: 0.12, volume })
+}
+
+pub fn fall() {
+  play(Tone { from: 380.0, to: 45.0, seconds: 0.6, volume: 0.35 })
+}
+
+pub fn twang() {
+  play(Tone { from: 2600.0, to: 300.0, seconds: 0.05, volume: 0.2, is_buzzy: true })
+  play(Tone { from: 150.0, to: 98.0, seconds: 0.7, volume: 0.1, is_buzzy: true })
+  play(Tone { from: 156.0, to: 104.0, seconds: 0.9, volume: 0.35 })
+}
+
+// A richer prize rings higher, and a penalty buzzes.
+pub fn count(value: Int) {
+  if value > 0 {
+    pitch = 523.25 * (1.0 + F64(value - 1) / 4.0)
+    play(Tone { from: pitch, to: pitch, seconds: 0.5, volume: 0.2 })
+  } else {
+    play(Tone { from: 130.0, to: 80.0, seconds: 0.4, volume: 0.15, is_buzzy: true })
+  }
+}
+
+// It glides between two pitches, in hertz, as it dies away.
+data Tone { from: F64, to: F64, seconds: F64, volume: F64, is_buzzy: Bool = false }
+
+fn play(tone: Tone) {
+  if @is_muted { return }
+  context = @audio else return
+  (start, end) = (context.current_time, context.current_time + tone.seconds)
+
+  source = OscillatorNode(context, type: if tone.is_buzzy { :sawtooth } else { :triangle })
+  source.frequency.set_value_at_time(tone.from, start)
+  source.frequency.exponential_ramp_to_value_at_time(tone.to, end)
+  fader = GainNode(context)
+  fader.gain.set_value_at_time(tone.volume, start)
+  fader.gain.exponential_ramp_to_value_at_time(0.001, end)
+
+  source.connect(fader)
+  fader.connect(context.destination)
+  source.start(start)
+  source.stop(end)
+}
