@@ -14,6 +14,9 @@
 
 body { background: var(--room) }
 
+svg { text-anchor: middle }
+svg text { dominant-baseline: central }
+
 /* Whatever belongs to a player takes its colors from one of these. */
 .red { --side: #dc4429; --side-light: #ff9a82; --side-dark: #84200f }
 .blue { --side: #1b74c2; --side-light: #86c8ff; --side-dark: #0d3c6b }

@@ -2,13 +2,16 @@ import icons { Icon }
 import widgets/tooltips
 
 import ./caption { Caption }
+import ./help { Help }
 import ./keys
 import ./scoreboard { Scoreboard }
 import ./setup { Setup }
 import ./sound
 import ./tabletop { Tabletop }
 
-var is_setting_up = false
+type Topic = setup | help
+
+var open_dialog: Topic? = none
 
 view Page() {
   <main
@@ -24,7 +27,8 @@ view Page() {
     <Tools/>
     <Tabletop/>
     <Caption/>
-    if @is_setting_up { <Setup on.close={@is_setting_up = false}/> }
+    if @open_dialog == Topic.setup { <Setup on.close={@open_dialog = none}/> }
+    if @open_dialog == Topic.help { <Help on.close={@open_dialog = none}/> }
     <tooltips.Tooltips/>
   </main>
 }
@@ -40,6 +44,14 @@ view Tools() {
     >
       <Icon name={if sound.is_muted { icons.volume_x } else { icons.volume_2 }}/>
     </button>
-    <button on.click={@is_setting_up = true}>"New match"</button>
+    <button
+      class="ghost icon"
+      aria-label="How to play"
+      data-tip="How to play"
+      on.click={@open_dialog = Topic.help}
+    >
+      <Icon name={icons.circle_question_mark}/>
+    </button>
+    <button on.click={@open_dialog = Topic.setup}>"New match"</button>
   </div>
 }

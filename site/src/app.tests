@@ -23,3 +23,21 @@ test "muting the sound outlasts a reload" {
   tab.reload()
   expect tab.attribute("Mute", "aria-pressed") == "true"
 }
+
+test "the rules can be read without the keys reaching the table" {
+  tab = open_tab("/")
+  tab.click("How to play")
+  expect tab.texts(css("dialog .token.red")) == ["+3", "−2"]
+  expect tab.texts(css("dialog .token.shared")) == ["+1"]
+  tab.press("right")
+  expect tab.count(css(".guide")) == 0
+  tab.click("Got it")
+  expect tab.count(css("dialog")) == 0
+}
+
+test "the coach steps aside once a shot is lined up" {
+  tab = open_tab("/")
+  expect tab.is_visible("Pull back")
+  tab.press("right")
+  expect not tab.is_visible("Pull back")
+}

@@ -13,13 +13,10 @@ svg {
   user-select: none;
   -webkit-user-select: none;
   touch-action: none;
-  text-anchor: middle;
 }
 
 .ready { cursor: grab }
 .pulling { cursor: grabbing }
-
-svg :global(text) { dominant-baseline: central }
 
 /* Lettering and shadows are turned back when the table stands up. */
 .standing :global(.upright) { rotate: 90deg }

@@ -1,6 +1,8 @@
 // The table and all that's on it.
+import ./coach { Coach }
 import ./controls
 import ./frame { Frame }
+import ./game { pegs_each }
 import ./guide { Guide }
 import ./launcher { Launcher }
 import ./opponent
@@ -90,6 +92,9 @@ view NextShot(side: Side) {
       <Guide game={play.game} side={side} shot={shot} surface={play.series.surface}/>
     }
     <Launcher side={side} lane={controls.lane} shot={controls.shot}/>
+    if controls.shot is none and play.game.pegs_in_hand(side) == pegs_each {
+      <Coach side={side} lane={controls.lane}/>
+    }
   }
 }
 

@@ -35,7 +35,7 @@ pub fn advice(game: Game, side: Side) -> Str {
   in_hand = game.pegs_in_hand(side)
   on_board = game.survivors(side).size
   if in_hand == pegs_each {
-    return "Pull your peg back and let go. Surround the gold, and leave out the black."
+    return "A band will snap around your five pegs. Surround the gold, and leave out the black."
   }
 
   if on_board + in_hand < 3 {
