@@ -9,6 +9,7 @@
   --gold: #f5c04a;
   --faint: #b4c2b8;
   --radius: 10px;
+  --font-size: 0.95rem;
   --font-heading: Rockwell, "Roboto Slab", Charter, "DejaVu Serif", Georgia, serif;
 }
 
@@ -48,7 +49,10 @@ h1 {
 .tools { display: flex; grid-area: tools; gap: 0.25rem; align-items: center; justify-content: end }
 
 dialog { width: 38rem; border-color: #ffffff24; background: #1b2c29; color: var(--paper) }
-dialog h2 { font-size: 1.4rem }
+dialog h2 { font: 700 1.4rem var(--font-heading) }
+
+button:not(.primary, .ghost) { background: #ffffff1f; color: var(--paper) }
+button:not(.primary):hover { background: #ffffff33 }
 
 @media (width < 62rem) {
   .room {
@@ -56,7 +60,7 @@ dialog h2 { font-size: 1.4rem }
       "title tools" auto
       "scores scores" auto
       "table table" minmax(0, 1fr)
-      "caption caption" 4rem
+      "caption caption" 4.5rem
       / minmax(0, 1fr) auto;
     gap: 0.4rem;
     padding: 0.4rem 0.6rem;
@@ -76,4 +80,8 @@ dialog h2 { font-size: 1.4rem }
       "tools table" auto
       / 13rem minmax(0, 1fr);
   }
+}
+
+@media (prefers-reduced-motion: reduce) {
+  .room * { animation-duration: 0.01ms !important; animation-iteration-count: 1 !important }
 }

@@ -1,5 +1,7 @@
 import test_tabs { css, open_tab }
 
+import ./helpers { open_game, sample_game }
+
 with test_tabs
 
 test "the table is printed with prizes and penalties" {
@@ -40,4 +42,15 @@ test "the coach steps aside once a shot is lined up" {
   expect tab.is_visible("Pull back")
   tab.press("right")
   expect not tab.is_visible("Pull back")
+}
+
+test "at the end, nothing overlaps the table or runs off the screen" {
+  (width, height) = each((320, 568), (390, 760), (844, 360), (820, 1100), (1280, 800))
+  tab = open_game(sample_game(10))
+  tab.resize(width, height)
+  table_box = tab.bounding_box(css("#table"))
+  for box in tab.bounding_boxes(css("h1, button, .player, footer p")) {
+    expect not box.overlaps(table_box)
+    expect 0.0 <= box.x <= F64(width) - box.width and 0.0 <= box.y <= F64(height) - box.height
+  }
 }

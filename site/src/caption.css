@@ -7,6 +7,8 @@ footer {
   align-items: center;
 }
 
+.row { justify-content: center }
+
 p { display: grid; margin: 0; line-height: 1.25; text-align: center; text-wrap: balance }
 strong { color: var(--side-light, var(--gold)); font: 700 1.35rem / 1.25 var(--font-heading) }
 span { color: var(--faint) }

@@ -1,5 +1,5 @@
 h2:focus { outline: none }
-h3 { margin-bottom: -0.5rem }
+h3 { margin-bottom: 0.35rem }
 p { color: var(--paper) }
 
 .examples { display: grid; grid-template-columns: repeat(3, 1fr); gap: 0.75rem }
@@ -9,6 +9,7 @@ figcaption { margin: 0; color: var(--faint) }
 
 .key-list { display: flex; flex-wrap: wrap; gap: 0.4rem 1.1rem; color: var(--faint) }
 .key-list span { display: flex; gap: 0.25rem; align-items: center }
+.key-list :global(kbd kbd) { border-color: #ffffff40; color: var(--paper) }
 
 @media (width < 36rem) {
   .examples { grid-template-columns: 1fr }

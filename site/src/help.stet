@@ -29,9 +29,9 @@ pub view Help(on.close) {
         "A token counts in full if its center is inside your band, for better or worse."
       </Example>
       <Example
-        red={[(-125, -80), (-125, 80), (70, 0)]}
-        blue={[(125, -80), (125, 80), (-70, 0)]}
-        tokens={[(0, 0, 1)]}
+        red={[(-128, -80), (-128, 80), (45, 80), (45, -80)]}
+        blue={[(128, -80), (128, 80), (-70, 35), (-70, -35)]}
+        tokens={[(-5, 0, 1)]}
       >
         "A token that’s inside both bands counts for nobody."
       </Example>

@@ -43,3 +43,13 @@ test "a new match drops the shot that the computer was lining up" {
   wait(5s)
   expect tab.is_visible("Your shot") and tab.count(css(".spent")) == 0
 }
+
+test "the shark takes its shot" {
+  tab = open_tab("/")
+  tab.click("New match")
+  tab.click(css("#shark"))
+  tab.click("Start match")
+  for key in ["right", "space"] { tab.press(key) }
+  wait(7s)
+  expect tab.count(css(".spent")) == 2 and tab.is_visible("Your shot")
+}

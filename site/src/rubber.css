@@ -2,8 +2,8 @@
 .dashes { fill: none; stroke: var(--side); stroke-width: 2.5; stroke-dasharray: 9 8 }
 
 .band { fill: none; stroke-linejoin: round; animation: stretch 0.4s ease-out }
-.shade { stroke: var(--side-dark); stroke-width: 11 }
-.rubber { stroke: var(--side); stroke-width: 8 }
+.shade { stroke: var(--side-dark); stroke-width: 9.5 }
+.rubber { stroke: var(--side); stroke-width: 7 }
 .gleam { stroke: var(--side-light); stroke-width: 2 }
 .cap { fill: #fff; stroke: var(--ink); stroke-width: 1.5 }
 

@@ -56,4 +56,5 @@ small { flex: none; width: 4.6rem; color: var(--faint); font-size: 0.75rem; line
 @media (height < 32rem) and (orientation: landscape) {
   .scoreboard { flex-direction: column; gap: 0.15rem }
   small, .player { width: 100% }
+  .wins { bottom: auto }
 }

@@ -15,6 +15,7 @@ svg {
   touch-action: none;
 }
 
+svg:focus:not(:focus-visible) { outline: none }
 .ready { cursor: grab }
 .pulling { cursor: grabbing }
 

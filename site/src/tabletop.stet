@@ -12,7 +12,7 @@ import ./receipt { Receipt }
 import ./rubber { Outline, RubberBand, Territory }
 import ./scenery { Scenery }
 import ./side { Side }
-import ./tokens { PrintedToken }
+import ./tokens { PrintedToken, RaisedValue }
 import ./words
 
 pub var framing = Frame.fitting(Window.size())
@@ -49,6 +49,7 @@ pub view Tabletop() {
         <Print/>
         <Pieces/>
         if play.shooter is some(side) { <NextShot key={side} side={side}/> }
+        if play.phase is :aiming | :finished { <Values/> }
         if play.phase is :counting(_) | :finished { <Receipts/> }
       </g>
     </svg>
@@ -95,6 +96,12 @@ view NextShot(side: Side) {
     if controls.shot is none and play.game.pegs_in_hand(side) == pegs_each {
       <Coach side={side} lane={controls.lane}/>
     }
+  }
+}
+
+view Values() {
+  for i, token in play.game.tokens key i {
+    if play.bands.fate(token) != :shared { <RaisedValue token={token}/> }
   }
 }
 

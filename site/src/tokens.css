@@ -4,6 +4,8 @@
 
 text { font-size: 22px; font-weight: 800; fill: var(--ink) }
 .penalty ~ text { fill: var(--paper) }
+.raised { stroke: var(--gold); stroke-width: 5; stroke-linejoin: round; paint-order: stroke }
+.raised.negative { fill: var(--paper); stroke: var(--ink) }
 
 .halo { fill: #fffaf0; stroke: var(--side, transparent); stroke-width: 5; scale: 0.5; transition: scale 0.2s }
 :is(.red, .blue) > .halo { scale: 1 }
@@ -15,4 +17,8 @@ text { font-size: 22px; font-weight: 800; fill: var(--ink) }
 
 @keyframes leap {
   30% { scale: 1.8 }
+}
+
+@media (width < 36rem) or (height < 32rem) {
+  text { font-size: 28px; letter-spacing: -1px }
 }

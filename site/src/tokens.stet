@@ -32,3 +32,10 @@ pub view PrintedToken(token: Token, fate: Fate, is_paying: Bool) {
     </g>
   </g>
 }
+
+// A token's value again, to go over any peg or band that's hiding it.
+pub view RaisedValue(token: Token) {
+  <g transform={paths.move_to(Vector.to(token.center))} aria-hidden="true">
+    <text class="raised upright" class.negative={token.value < 0}>{words.signed(token.value)}</text>
+  </g>
+}
