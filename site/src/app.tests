@@ -54,3 +54,8 @@ test "at the end, nothing overlaps the table or runs off the screen" {
     expect 0.0 <= box.x <= F64(width) - box.width and 0.0 <= box.y <= F64(height) - box.height
   }
 }
+
+test "clicking, typing and reloading at random doesn't break it" {
+  set_time_limit(120s)
+  open_game(sample_game(each(0, 9, 10)), surface: :worn).run_random_steps(40)
+}
