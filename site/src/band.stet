@@ -124,6 +124,7 @@ fn next_corner(pegs: [Point], corner: Point, heading: Heading) -> Point? {
 
   var outermost: Point? = none
   for i, peg in pegs {
+    // The choice so far is right for the pegs that have been seen.
     invariant is_outermost(outermost, pegs[..i], corner, heading)
 
     if progress(peg, heading) <= progress(corner, heading) { continue }

@@ -90,7 +90,6 @@ proof fn triangle_is_inside(edge: Edge, a: Point, b: Point, c: Point, point: Poi
   require inset(edge, a) >= 0 and inset(edge, b) >= 0 and inset(edge, c) >= 0
   claim inset(edge, point) > 0
 
-  prove turn(a, b, c) == turn(a, b, point) + turn(b, c, point) + turn(c, a, point)
   prove turn(a, b, c) * inset(edge, point)
     == turn(b, c, point) * inset(edge, a)
       + turn(c, a, point) * inset(edge, b)
