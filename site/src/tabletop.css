@@ -21,3 +21,6 @@ svg:focus:not(:focus-visible) { outline: none }
 
 /* Lettering and shadows are turned back when the table stands up. */
 .standing :global(.upright) { rotate: 90deg }
+
+/* A touch has to land on the table itself, and not on a shape that may go during the pull. */
+svg > g { pointer-events: none }
