@@ -1,0 +1,23 @@
+import test_tabs { becomes_true, css, wait }
+
+import ./helpers { exposed_corner, game_after, open_game, pull_for, sample_game }
+
+with test_tabs
+
+test "tokens and tints are drawn where the rules have them" {
+  tab = open_game(sample_game(6))
+  expect tab.attribute(css(".token", text: "−2"), "transform") == "translate(-200.0,50.0)"
+  expect tab.texts(css("[transform='translate(-200.0,50.0)'] > .raised")) == ["−2"]
+  expect tab.attribute(css(".territory.blue"), "points") == "-100.0,-30.0 300.0,-140.0 300.0,140.0"
+}
+
+test "the score holds until the knock that changes it is seen" {
+  tab = open_game(game_after(exposed_corner))
+  pull_for(tab, :blue, -800.0, 0.0)
+  tab.pointer_up()
+
+  // On its way, the sliding peg stretches Blue's own outline over the +1 and the −3.
+  expect becomes_true(500ms, () => tab.texts(css(".score")) == ["12", "−2"])
+  wait(3s)
+  expect tab.texts(css(".red .score")) == ["0"]
+}
