@@ -15,3 +15,7 @@ figcaption { margin: 0; color: var(--faint) }
   .examples { grid-template-columns: 1fr }
   figure { grid-template-columns: 8rem 1fr; gap: 0.75rem; align-items: center }
 }
+
+@media (hover: none) {
+  .key-list { display: none }
+}
