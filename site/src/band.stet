@@ -48,6 +48,26 @@ pub fn Band.encloses(self, point: Point) -> Bool {
 
 pub fn Band.corners(self) -> List<Point> { @edges.map(edge => edge.from) }
 
+// This settles every point, whether it's inside the band, exactly on it or outside it.
+pub proof fn encloses_just_the_surrounded(band: Band, point: Point) {
+  claim band.encloses(point) == is_surrounded(point, band.pegs)
+
+  if band.encloses(point) { has_no_way_out(band, point) } else { has_way_out(band, point) }
+}
+
+// Whichever way you face from the point, some peg is in front of you. That's what it means to be
+// strictly inside the smallest convex outline, and it owes nothing to edges or to `turn`.
+pub spec fn is_surrounded(point: Point, pegs: [Point]) -> Bool {
+  every way: Direction { not is_way_out(way, point, pegs) }
+}
+
+spec data Direction { x: Int, y: Int }
+
+spec fn is_way_out(way: Direction, point: Point, pegs: [Point]) -> Bool {
+  (way.x != 0 or way.y != 0)
+    and every peg in pegs { way.x * (peg.x - point.x) + way.y * (peg.y - point.y) <= 0 }
+}
+
 // One side of a straight line, with the line. Every convex shape is an overlap of these.
 pub spec data HalfPlane { per_x: Int, per_y: Int, least: Int }
 

@@ -70,11 +70,57 @@ proof fn stays_inside(last: Edge, next: Point, peg: Point, heading: Heading) {
   turns_balance(facing(heading), last.to, next, last.from, peg)
 }
 
-// Seen from outside the half-plane, each corner would be further clockwise than the first, so the
-// band could never get back to where it began.
+proof fn has_no_way_out(band: Band, eye: Point) {
+  require band.encloses(eye)
+  claim every way: Direction { not is_way_out(way, eye, band.pegs) } by {
+    if is_way_out(way, eye, band.pegs) {
+      behind = HalfPlane { per_x: -way.x, per_y: -way.y, least: 0 }
+      prove every i, edge in band.edges { depth(behind, eye, edge.from) > 0 } by {
+        before = band.edges[if i == 0 { band.edges.size - 1 } else { i - 1 }]
+        is_not_level(behind, eye, before.from, edge.from, edge.to)
+      }
+
+      never_comes_round(band, behind, eye, band.edges.size - 1)
+    }
+  }
+}
+
+// A corner that's level with the eye would have one of its neighbors on each side of that line.
+proof fn is_not_level(half: HalfPlane, eye: Point, before: Point, corner: Point, after: Point) {
+  require half.per_x != 0 or half.per_y != 0
+  require depth(half, eye, before) >= 0 and depth(half, eye, after) >= 0
+  require turn(eye, before, corner) > 0 and turn(eye, corner, after) > 0
+  claim depth(half, eye, corner) != 0
+
+  turns_balance(half, eye, before, corner, after)
+  prove half.per_x * turn(eye, corner, after)
+    == depth(half, eye, corner) * (after.y - eye.y) - depth(half, eye, after) * (corner.y - eye.y)
+  prove half.per_y * turn(eye, corner, after)
+    == depth(half, eye, after) * (corner.x - eye.x) - depth(half, eye, corner) * (after.x - eye.x)
+}
+
+// The way out is straight across an edge that the point isn't inside. If there are no edges, it's
+// away from the one place that has pegs.
+proof fn has_way_out(band: Band, point: Point) {
+  require not band.encloses(point)
+  claim not is_surrounded(point, band.pegs)
+
+  way = if band.edges.first_where(edge => inset(edge, point) <= 0) is some(edge) {
+    Direction { x: edge.to.y - edge.from.y, y: edge.from.x - edge.to.x }
+  } else if band.pegs.first() is some(peg) and point.x < peg.x {
+    Direction { x: -1, y: 0 }
+  } else {
+    Direction { x: 1, y: 0 }
+  }
+
+  prove is_way_out(way, point, band.pegs)
+}
+
+// If all the corners were in front of the eye, each would be further clockwise than the first, so
+// the band could never get back to where it began.
 proof fn never_comes_round(band: Band, half: HalfPlane, eye: Point, i: Int) {
   require 0 <= i < band.edges.size and band.encloses(eye)
-  require not covers(half, eye) and every peg in band.pegs { covers(half, peg) }
+  require every edge in band.edges { depth(half, eye, edge.from) > 0 }
   claim turn(eye, band.edges[0].from, band.edges[i].to) > 0
 
   if i > 0 {
