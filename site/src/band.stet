@@ -9,7 +9,12 @@ pub data Edge { from: Point, to: Point }
 // The edges run clockwise. There are none unless the pegs are in at least two places.
 pub type Band { pub readonly pegs: List<Point>, pub readonly edges: List<Edge> }
   claim every edge in @edges { is_taut(edge, @pegs) }
+  claim every edge in @edges { is_whole(edge, @pegs) }
   claim is_joined(@edges)
+  // It goes round just once.
+  claim every j in 0..@edges.size {
+    every i in 0..j { @edges[i].from != @edges[j].from }
+  }
   claim if @edges.size > 0 { @edges[@edges.size - 1].to == @edges[0].from }
   claim if @edges.size == 0 {
     every a in @pegs {
@@ -25,6 +30,17 @@ spec fn is_taut(edge: Edge, pegs: [Point]) -> Bool {
     and every peg in pegs { turn(edge.from, edge.to, peg) >= 0 }
 }
 
+// No peg is in line with the edge beyond either end, so there's no corner partway along a side.
+spec fn is_whole(edge: Edge, pegs: [Point]) -> Bool {
+  every peg in pegs {
+    if turn(edge.from, edge.to, peg) == 0 {
+      min(progress(edge.from, :rightward), progress(edge.to, :rightward))
+        <= progress(peg, :rightward)
+        <= max(progress(edge.from, :rightward), progress(edge.to, :rightward))
+    }
+  }
+}
+
 spec fn is_joined(edges: [Edge]) -> Bool {
   every i in 1..edges.size { edges[i - 1].to == edges[i].from }
 }
@@ -38,7 +54,9 @@ pub fn Band.around(pegs: [Point]) -> Band {
   leftmost = pegs.min_by(peg => progress(peg, :rightward)) else return Band { pegs, edges: [] }
   over = wrap(pegs, leftmost, :rightward)
   last = over.last() else return Band { pegs, edges: [] }
-  Band { pegs, edges: over + wrap(pegs, last.to, :leftward) }
+  under = wrap(pegs, last.to, :leftward)
+  proof halves_share_no_corner(over, under, pegs)
+  Band { pegs, edges: over + under }
 }
 
 // A point that's exactly on the band isn't inside it.
@@ -112,7 +130,7 @@ fn progress(point: Point, heading: Heading) -> Int {
 fn wrap(pegs: [Point], start: Point, heading: Heading) -> List<Edge> {
   proved require pegs.has(start)
   proved require every peg in pegs { progress(peg, heading) >= progress(start, heading) }
-  claim is_taut_path(result, pegs, start)
+  claim is_taut_path(result, pegs, start) and keeps_going(result, heading)
   claim every peg in pegs {
     progress(peg, heading) <= progress(end_of(result, start), heading)
   }
@@ -122,13 +140,17 @@ fn wrap(pegs: [Point], start: Point, heading: Heading) -> List<Edge> {
     invariant is_taut_path(edges, pegs, start)
       and corner == end_of(edges, start)
       and pegs.has(corner)
-    invariant every edge in edges { progress(edge.from, heading) < progress(edge.to, heading) }
+    invariant keeps_going(edges, heading)
     decreases progress(Point { x: half_length, y: half_width }, :rightward)
       - progress(corner, heading)
 
     // The pegs behind this corner were inside the last edge, and the band only ever bends inward.
     prove every peg in pegs { turn(corner, next, peg) >= 0 } by {
       if edges.last() is some(last) { stays_inside(last, next, peg, heading) }
+    }
+
+    prove is_whole(Edge { from: corner, to: next }, pegs) by {
+      if edges.last() is some(last) { turns_the_corner(last, next, pegs, heading) }
     }
 
     edges.push(Edge { from: corner, to: next })

@@ -7,7 +7,13 @@ spec fn end_of(edges: [Edge], start: Point) -> Point {
 spec fn is_taut_path(edges: [Edge], pegs: [Point], start: Point) -> Bool {
   is_joined(edges)
     and (edges.size == 0 or edges[0].from == start)
-    and every edge in edges { is_taut(edge, pegs) }
+    and every edge in edges { is_taut(edge, pegs) and is_whole(edge, pegs) }
+}
+
+spec fn keeps_going(edges: [Edge], heading: Heading) -> Bool {
+  every j in 0..edges.size {
+    every i in 0..=j { is_ahead(edges[j].to, edges[i].from, heading) }
+  }
 }
 
 spec fn is_ahead(peg: Point, corner: Point, heading: Heading) -> Bool {
@@ -17,8 +23,13 @@ spec fn is_ahead(peg: Point, corner: Point, heading: Heading) -> Bool {
 spec fn is_outermost(choice: Point?, pegs: [Point], corner: Point, heading: Heading) -> Bool {
   next = choice else return every peg in pegs { not is_ahead(peg, corner, heading) }
   pegs.has(next) and is_ahead(next, corner, heading) and every peg in pegs {
-    if is_ahead(peg, corner, heading) { turn(corner, next, peg) >= 0 }
+    if is_ahead(peg, corner, heading) { is_passed_over(peg, next, corner, heading) }
   }
+}
+
+// The peg is inside the line from the corner to `next`, or is on it and no farther along.
+spec fn is_passed_over(peg: Point, next: Point, corner: Point, heading: Heading) -> Bool {
+  turn(corner, next, peg) > 0 or (turn(corner, next, peg) == 0 and not is_ahead(peg, next, heading))
 }
 
 // How much farther into the half-plane the point is than the eye.
@@ -40,7 +51,7 @@ proof fn clockwise_is_transitive(half: HalfPlane, eye: Point, a: Point, b: Point
   require depth(half, eye, a) > 0 and depth(half, eye, b) > 0 and depth(half, eye, c) > 0
   require turn(eye, a, b) >= 0 and turn(eye, b, c) >= 0
   claim turn(eye, a, c) >= 0
-  claim if turn(eye, b, c) > 0 { turn(eye, a, c) > 0 }
+  claim if turn(eye, a, b) > 0 or turn(eye, b, c) > 0 { turn(eye, a, c) > 0 }
 
   turns_balance(half, eye, a, b, c)
 }
@@ -52,10 +63,10 @@ proof fn turns_balance(half: HalfPlane, eye: Point, a: Point, b: Point, c: Point
 
 proof fn overtakes(peg: Point, best: Point, seen: [Point], corner: Point, heading: Heading) {
   require is_ahead(peg, corner, heading) and is_ahead(best, corner, heading)
-  require turn(corner, best, peg) <= 0
+  require is_passed_over(best, peg, corner, heading)
   claim every other in seen {
-    if is_ahead(other, corner, heading) and turn(corner, best, other) >= 0 {
-      turn(corner, peg, other) >= 0
+    if is_ahead(other, corner, heading) and is_passed_over(other, best, corner, heading) {
+      is_passed_over(other, peg, corner, heading)
     }
   } by {
     clockwise_is_transitive(facing(heading), corner, peg, best, other)
@@ -68,6 +79,28 @@ proof fn stays_inside(last: Edge, next: Point, peg: Point, heading: Heading) {
   claim if not is_ahead(peg, last.to, heading) { turn(last.to, next, peg) >= 0 }
 
   turns_balance(facing(heading), last.to, next, last.from, peg)
+}
+
+// The last edge went as far as it could, so the next one bends, and has no peg in line behind it.
+proof fn turns_the_corner(last: Edge, next: Point, pegs: [Point], heading: Heading) {
+  require is_ahead(last.to, last.from, heading) and is_ahead(next, last.to, heading)
+  require is_taut(last, pegs) and is_whole(last, pegs) and pegs.has(next)
+  claim every peg in pegs {
+    if is_ahead(last.to, peg, heading) { turn(last.to, next, peg) > 0 }
+  } by {
+    prove turn(last.from, last.to, next) > 0
+    turns_balance(facing(heading), last.to, next, last.from, peg)
+  }
+}
+
+// Two edges from one corner would be the same edge, but the halves head opposite ways.
+proof fn halves_share_no_corner(over: [Edge], under: [Edge], pegs: [Point]) {
+  require keeps_going(over, :rightward) and keeps_going(under, :leftward)
+  require every edge in over { is_taut(edge, pegs) and is_whole(edge, pegs) }
+  require every edge in under { is_taut(edge, pegs) }
+  claim every a in over {
+    every b in under { a.from != b.from }
+  }
 }
 
 proof fn has_no_way_out(band: Band, eye: Point) {
