@@ -16,7 +16,7 @@ fn shot_to(side: Side, target: Point) -> Shot {
   Shot { lane: target.y * side.forward, forward: 506 + target.x * side.forward }
 }
 
-const tokens = [
+pub const sample_tokens: List<Token> = [
   Token { center: at(-250, 0), value: 5 },
   Token { center: at(-200, 50), value: -2 },
   Token { center: at(0, 0), value: 9 },
@@ -41,15 +41,19 @@ pub fn sample_game(shots: Size) -> Game { game_after(ten_places[..shots]) }
 // Red has +5, −2 and +9, but Blue can knock off the first peg with a hard shot down the middle.
 pub const exposed_corner = [at(-400, 0), at(400, 300), at(100, -200), at(400, -300), at(100, 200)]
 
-pub fn game_after(places: [Point]) -> Game {
+pub fn game_after(places: [Point], tokens: List<Token> = sample_tokens) -> Game {
   var game = Game(tokens, :red)
   for id, place in places { _ = game.shoot(shot_to(game.owner(id), place)) }
   game
 }
 
 pub fn open_game(game: Game, surface: Surface = :polished) -> BrowserTab {
+  open_series(Series { game, surface })
+}
+
+pub fn open_series(series: Series) -> BrowserTab {
   tab = open_blank_tab()
-  tab.store(:session, "series", json.encode(Series { game, surface }))
+  tab.store(:session, "series", json.encode(series))
   tab.set_frame_rate(10)
   tab.visit("/")
   tab

@@ -75,7 +75,7 @@ pub live counted: List<Token> = match @phase {
 pub live winner: Side? = if @phase is :finished { @bands.leader(@game.tokens) } else { none }
 
 pub fn wins(side: Side) -> Int {
-  @series.earlier_winners.count(earlier => earlier == side) + if @winner == side { 1 } else { 0 }
+  @series.earlier_wins(side) + if @winner == side { 1 } else { 0 }
 }
 
 task save {

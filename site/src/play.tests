@@ -1,6 +1,9 @@
 import test_tabs { css, open_blank_tab, open_tab, wait }
 
-import ./helpers { has_peg, open_game, pull_for, sample_game, slide_to }
+import ./helpers {
+  game_after, has_peg, open_game, open_series, pull_for, sample_game, sample_tokens, slide_to,
+  ten_places,
+}
 
 with test_tabs
 
@@ -51,6 +54,35 @@ test "the same table again swaps who starts, and the win is counted once" {
   expect tab.texts(css(".wins")) == ["1 win"] and tab.texts(css(".red .wins")) == ["1 win"]
   expect tab.is_visible("Blue’s shot") and tab.texts(css(".token")) == before
   expect tab.count(css(".peg")) == 0 and tab.count(css(".band")) == 0
+}
+
+test "a game adds a win to its winner's earlier ones, and a draw adds none" {
+  upside_down = sample_tokens.map(token => Token { ..token, value: -token.value })
+  (tokens, red, blue) = each(
+    (sample_tokens, "4 wins", "1 win"),
+    (upside_down, "3 wins", "2 wins"),
+    (List<Token>(), "3 wins", "1 win"),
+  )
+
+  tab = open_series(Series {
+    game: game_after(ten_places, tokens),
+    surface: :polished,
+    earlier_winners: [:red, :blue, :red, :red],
+  })
+
+  expect tab.texts(css(".wins")) == [red, blue]
+  tab.click("Next table")
+  expect tab.texts(css(".wins")) == [red, blue]
+  tab.reload()
+  expect tab.texts(css(".wins")) == [red, blue] and tab.is_visible("Blue’s shot")
+}
+
+test "another tab has a match of its own" {
+  first = open_game(sample_game(4))
+  second = open_tab("/")
+  expect second.count(css(".peg")) == 0
+  first.reload()
+  expect first.count(css(".peg")) == 4
 }
 
 test "the next table is a fresh one" {
