@@ -1,9 +1,9 @@
 // One game: a table, and the shots that have been taken on it.
 import json { Json }
 
-import ./band { Band }
+import ./band { Band, encloses_just_the_surrounded, is_surrounded }
 import ./point { Point }
-import ./scoring { Bands, Token }
+import ./scoring { Bands, Token, two_pegs_score_nothing }
 import ./shot { Shot }
 import ./side { Side }
 import ./slide { Slide }
@@ -20,7 +20,12 @@ pub type Game {
 
 pub Game is Json
 
-pub fn Game.new(take tokens: List<Token>, first: Side) -> Game { Game { tokens, first, pegs: [] } }
+pub fn Game.new(take tokens: List<Token>, first: Side) -> Game {
+  claim result.tokens == old tokens and result.turn() == first
+  claim every side: Side { result.pegs_in_hand(side) == 5 }
+
+  Game { tokens, first, pegs: [] }
+}
 
 pub fn Game.owner(self, peg_id: Int) -> Side {
   if peg_id % 2 == 0 { @first } else { @first.other() }
@@ -50,6 +55,13 @@ pub fn Game.shoot(edit self, shot: Shot) -> Slide? {
     none => result is none and identical(self, old self)
   }
 
+  // The new peg is the shooter's, and costs them one from their hand.
+  claim if old @turn() is some(side) {
+    @owner(old @pegs.size) == side
+      and @pegs_in_hand(side) == old @pegs_in_hand(side) - 1
+      and @pegs_in_hand(side.other()) == old @pegs_in_hand(side.other())
+  }
+
   // A lost peg never comes back.
   claim every id, peg in old @pegs {
     if peg is none { @pegs[id] is none }
@@ -65,7 +77,7 @@ pub fn Game.shoot(edit self, shot: Shot) -> Slide? {
 }
 
 pub fn Game.survivors(self, side: Side) -> List<Point> {
-  claim are_survivors(result, self, side)
+  claim are_survivors(result, self, side) and result.size == survivor_count(self, side)
 
   var centers = List<Point>()
   for id, peg in @pegs {
@@ -82,9 +94,41 @@ spec fn are_survivors(centers: [Point], game: Game, side: Side) -> Bool {
   }
 }
 
+spec fn survivor_count(game: Game, side: Side) -> Int {
+  range_list(0, game.pegs.size)
+    .count(id => game.pegs.get(id) is some(some(_)) and game.owner(id) == side)
+}
+
 // The bands as they'd be if they snapped now.
 pub fn Game.bands(self) -> Bands {
   claim every side: Side { are_survivors(result.of(side).pegs, self, side) }
+  claim every side: Side { result.of(side).pegs == @survivors(side) }
 
   Bands { red: Band.around(@survivors(:red)), blue: Band.around(@survivors(:blue)) }
+}
+
+// SPEC.md's rules, all the way from the pegs on the table to the score.
+pub proof fn scores_as_the_spec_says(game: Game, side: Side) {
+  bands = game.bands()
+  (own, rival) = (game.survivors(side), game.survivors(side.other()))
+  claim bands.score(side, game.tokens) == game.tokens.sum(token => due(token, own, rival))
+  claim if survivor_count(game, side) < 3 { bands.score(side, game.tokens) == 0 }
+
+  prove every token in game.tokens {
+    bands.of(side).encloses(token.center) == is_surrounded(token.center, own)
+      and bands.of(side.other()).encloses(token.center) == is_surrounded(token.center, rival)
+  } by {
+    encloses_just_the_surrounded(bands.of(side), token.center)
+    encloses_just_the_surrounded(bands.of(side.other()), token.center)
+  }
+
+  if survivor_count(game, side) < 3 { two_pegs_score_nothing(bands, side, game.tokens) }
+}
+
+spec fn due(token: Token, own: [Point], rival: [Point]) -> Int {
+  if is_surrounded(token.center, own) and not is_surrounded(token.center, rival) {
+    token.value
+  } else {
+    0
+  }
 }

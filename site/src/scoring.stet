@@ -25,6 +25,8 @@ pub fn Bands.fate(self, token: Token) -> Fate {
       == (@of(side).encloses(token.center) and not @of(side.other()).encloses(token.center))
   }
 
+  claim (result == :shared) == (@red.encloses(token.center) and @blue.encloses(token.center))
+
   match (@red.encloses(token.center), @blue.encloses(token.center)) {
     (true, true) => :shared
     (true, false) => :held(:red)
