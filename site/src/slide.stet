@@ -39,7 +39,7 @@ pub fn Slide.new(pegs: [Point?], side: Side, shot: Shot) -> Slide {
 
   var legs: List<Leg> = [Leg { start: 0.0, incident: :launch, bodies: at_rest(pegs) + [launched] }]
   while legs[legs.size - 1].next() is some(leg) { legs.push(leg) }
-  if legs[legs.size - 1].fall_short() is some(leg) { legs.push(leg) }
+  if legs[legs.size - 1].last_fall() is some(leg) { legs.push(leg) }
   Slide { legs }
 }
 
@@ -91,14 +91,19 @@ fn Leg.next(self) -> Leg? {
   Leg { start, incident, bodies }
 }
 
-// The new peg can be stopped before it's on the board, by one that's sitting on the line.
-fn Leg.fall_short(self) -> Leg? {
-  var bodies = @bodies_at(1.0)
-  edit launched = bodies[bodies.size - 1]
-  if launched.is_lost or launched.place.nearest_point() is not none { return none }
-  launched.is_lost = true
-  Leg { start: 1.0, incident: :fall, bodies }
+// A peg can stop off the board without having crossed an edge. The new one can be stopped short by
+// one that's sitting on the line, and any can run out of speed just as it gets to the brink.
+fn Leg.last_fall(self) -> Leg? {
+  bodies = @bodies_at(1.0)
+  if not bodies.any(is_stranded) { return none }
+  Leg {
+    start: 1.0,
+    incident: :fall,
+    bodies: bodies.map(body => Body { ..body, is_lost: body.is_lost or is_stranded(body) }),
+  }
 }
+
+fn is_stranded(body: Body) -> Bool { not body.is_lost and body.place.nearest_point() is none }
 
 fn threats(bodies: [Body]) -> List<(F64, Threat)> {
   var found = List<(F64, Threat)>()

@@ -76,3 +76,20 @@ test "pegs that are wedged together don't rattle" {
   expect Slide([at(0, 4), at(11, 2), at(0, 1)], :blue, Shot { lane: 0, forward: 444 }).legs.size
     < 200
 }
+
+// They touch with 20 to go, which shoves the peg by 5.5.
+test "a peg that stops on the very brink is seen to fall" {
+  slide = Slide([at(445, 0)], :red, Shot { lane: 0, forward: 919 })
+  expect slide.resting_place(0) is none
+  expect slide.bodies_at(1.0).map(body => body.is_lost) == [true, false]
+}
+
+test "a peg that's nudged toward the edge either stays or is seen to fall" {
+  for x in 440..=450 {
+    for forward in 880..1000 {
+      slide = Slide([at(x, 0)], :red, Shot { lane: 0, forward })
+      expect (x, forward, slide.bodies_at(1.0)[0].is_lost)
+        == (x, forward, slide.resting_place(0) is none)
+    }
+  }
+}
