@@ -6,7 +6,7 @@ import ./point { Point }
 import ./scoring { Bands, Token, two_pegs_score_nothing }
 import ./shot { Shot }
 import ./side { Side }
-import ./slide { Slide }
+import ./slide { Slide, are_seen_at, centers_of, is_knocked, leaves_the_rest }
 
 pub const pegs_each = 5
 
@@ -67,12 +67,23 @@ pub fn Game.shoot(edit self, shot: Shot) -> Slide? {
     if peg is none { @pegs[id] is none }
   }
 
-  slide = Slide(@pegs, try @turn(), shot)
-  for id in 0..@pegs.size {
-    if @pegs[id] is not none { @pegs[id] = slide.resting_place(id) }
+  // The slide is that of this shot, from the shooter's end.
+  claim if old @turn() is some(side) { identical(result, some(Slide(old @pegs, side, shot))) }
+
+  // Each peg stays where the slide leaves it, and is lost only if it's seen to fall.
+  claim if result is some(slide) { are_seen_at(@pegs, slide.bodies_at(1.0)) }
+  claim if result is some(slide) {
+    every body in slide.bodies_at(1.0) { (@pegs[body.id] is none) == body.is_lost }
   }
 
-  @pegs.push(slide.resting_place(@pegs.size))
+  // A peg that nothing hits is neither moved nor lost.
+  claim if result is some(slide) {
+    every id, peg in old @pegs { is_knocked(id, slide.legs) or @pegs[id] == peg }
+  }
+
+  slide = Slide(@pegs, try @turn(), shot)
+  @pegs = centers_of(slide.bodies_at(1.0), @pegs.size + 1)
+  proof leaves_the_rest(slide.bodies_at(1.0), old @pegs, @pegs, slide.legs)
   slide
 }
 

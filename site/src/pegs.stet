@@ -33,7 +33,7 @@ pub view PegInPlay(body: Body, side: Side) {
 // A ring spreads from each knock as the slide reaches it.
 pub view Knocks(slide: Slide, progress: F64) {
   for i, leg in slide.legs key i {
-    if leg.start <= progress and leg.incident is :knock(place, speed) {
+    if leg.start <= progress and leg.incident is :knock(_, place, speed) {
       <g transform={paths.move_to(place)}><circle class="knock" r={24.0 + speed / 25.0}/></g>
     }
   }

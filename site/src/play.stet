@@ -140,7 +140,7 @@ fn show_slide(slide: Slide, seconds: F64) {
 fn sound_off(incident: Incident) {
   match incident {
     :launch => sound.launch()
-    :knock(_, speed) => sound.knock(speed)
+    :knock(_, _, speed) => sound.knock(speed)
     :fall => sound.fall()
   }
 }

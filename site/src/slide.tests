@@ -2,8 +2,7 @@ import ./helpers { at }
 import ./shot { Forward }
 
 fn outcome(pegs: [Point?], side: Side, shot: Shot) -> List<Point?> {
-  slide = Slide(pegs, side, shot)
-  List.filled_by(pegs.size + 1, id => slide.resting_place(id))
+  centers_of(Slide(pegs, side, shot).bodies_at(1.0), pegs.size + 1)
 }
 
 test "a peg that meets nothing stops where it was aimed" {
@@ -80,16 +79,15 @@ test "pegs that are wedged together don't rattle" {
 // They touch with 20 to go, which shoves the peg by 5.5.
 test "a peg that stops on the very brink is seen to fall" {
   slide = Slide([at(445, 0)], :red, Shot { lane: 0, forward: 919 })
-  expect slide.resting_place(0) is none
+  expect centers_of(slide.bodies_at(1.0), 2) == [none, at(394, 0)]
   expect slide.bodies_at(1.0).map(body => body.is_lost) == [true, false]
 }
 
 test "a peg that's nudged toward the edge either stays or is seen to fall" {
   for x in 440..=450 {
     for forward in 880..1000 {
-      slide = Slide([at(x, 0)], :red, Shot { lane: 0, forward })
-      expect (x, forward, slide.bodies_at(1.0)[0].is_lost)
-        == (x, forward, slide.resting_place(0) is none)
+      bodies = Slide([at(x, 0)], :red, Shot { lane: 0, forward }).bodies_at(1.0)
+      expect (x, forward, bodies[0].is_lost) == (x, forward, centers_of(bodies, 2)[0] is none)
     }
   }
 }

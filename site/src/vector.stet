@@ -18,5 +18,11 @@ pub fn Vector.unit(self) -> Vector {
 
 // This is none for a place that's off the board.
 pub fn Vector.nearest_point(self) -> Point? {
+  claim if result is some(point) { F64(point.x) == @x.round() and F64(point.y) == @y.round() }
+  claim if result is not none { @x.abs() < 450.5 and @y.abs() < 350.5 }
+  claim if @x.abs() < 450.5 and @y.abs() < 350.5 { result is not none }
+
   Point.on_board(try @x.round().to_int(), try @y.round().to_int())
 }
+
+pub proof fn rounds_back(point: Point) { claim Vector.to(point).nearest_point() == point }
