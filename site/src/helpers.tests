@@ -1,13 +1,16 @@
 import json
+import random { Rng }
 import test_tabs { BrowserTab, css, open_blank_tab, wait }
 
 import ./game { Game }
+import ./layout { print_tokens }
 import ./scoring { Token }
 import ./point { Point, X, Y }
 import ./series { Series }
-import ./shot { Shot }
+import ./shot { Shot, as_seen_by, nearest_lane, on_rail }
 import ./side { Side }
 import ./surface { Surface }
+import ./vector { Vector }
 
 pub fn at(x: X, y: Y) -> Point { Point { x, y } }
 
@@ -44,6 +47,27 @@ pub const exposed_corner = [at(-400, 0), at(400, 300), at(100, -200), at(400, -3
 pub fn game_after(places: [Point], tokens: List<Token> = sample_tokens) -> Game {
   var game = Game(tokens, :red)
   for id, place in places { _ = game.shoot(shot_to(game.owner(id), place)) }
+  game
+}
+
+// A third of these are hard shots at a peg, and the rest stop somewhere on the board, so a game of them
+// has knocks, lost pegs and bands that overlap.
+pub fn lively_shot(game: Game, edit rng: Rng) -> Shot {
+  side = game.owner(game.pegs.size)
+  pegs = game.pegs.filter_map(peg => peg)
+  is_attack = not pegs.is_empty() and rng.below(3) == 0
+  target = if is_attack { pegs[rng.below(pegs.size)] } else { at(rng.between(-430, 450) * side.forward, rng.between(-350, 350)) }
+  lane = nearest_lane(F64(rng.between(-320, 320)))
+  travel = as_seen_by(side, Vector.to(target) - on_rail(side, lane))
+  if not is_attack { return Shot.nearest(lane, travel) }
+  Shot.nearest(lane, (travel + Vector { y: F64(rng.between(-40, 40)) }) * (1.0 + 3.0 * rng.float()))
+}
+
+// A freshly printed table after this many lively shots.
+pub fn lively_game(seed: Int, shots: Size) -> Game {
+  var rng = random.new(seed)
+  var game = Game(print_tokens(seed), if rng.below(2) == 0 { :red } else { :blue })
+  for _ in 0..shots { _ = game.shoot(lively_shot(game, edit rng)) }
   game
 }
 

@@ -1,4 +1,6 @@
-import ./helpers { at }
+import random
+
+import ./helpers { at, lively_game, lively_shot }
 import ./shot { Forward }
 
 fn outcome(pegs: [Point?], side: Side, shot: Shot) -> List<Point?> {
@@ -90,4 +92,74 @@ test "a peg that's nudged toward the edge either stays or is seen to fall" {
       expect (x, forward, bodies[0].is_lost) == (x, forward, centers_of(bodies, 2)[0] is none)
     }
   }
+}
+
+// The proofs take a knock's word for which pegs met. These tests hold the knocks to the geometry.
+fn lively_slide(seed: Int, taken: u8) -> Slide {
+  game = lively_game(seed, taken % 10)
+  var rng = random.new(seed +% 1)
+  Slide(game.pegs, game.owner(game.pegs.size), lively_shot(game, edit rng))
+}
+
+fn gap(a: Vector, b: Vector) -> F64 { (a.x - b.x).hypot(a.y - b.y) }
+
+// Pegs touch at 52, but can start a little closer, since they rest at whole numbers.
+const closest = 50.0
+
+fn is_clear_of_edges(place: Vector) -> Bool { place.x.abs() < 450.499 and place.y.abs() < 350.499 }
+
+test "a peg changes course only by touching another, and falls only off the paper" (
+  seed: Int,
+  taken: u8,
+) {
+  legs = lively_slide(seed, taken).legs
+  for i in 1..legs.size {
+    (last, leg) = (legs[i - 1], legs[i])
+    expect last.start <= leg.start <= 1.0
+
+    var struck = List<Body>()
+    if leg.incident is :knock((a, b), _, _) {
+      struck = leg.bodies.filter(body => (body.id == a or body.id == b) and not body.is_lost)
+      expect struck.size == 2 and closest < gap(struck[0].place, struck[1].place) < 52.001
+    }
+
+    for j, body in leg.bodies {
+      before = last.bodies[j]
+      elapsed = if before.is_lost { 0.0 } else { leg.start - last.start }
+      expect gap(body.place, before.place + before.velocity * elapsed) < 0.001
+      expect body.velocity == before.velocity or struck.has(body) or leg.start == 1.0
+      expect body.is_lost == before.is_lost or (body.is_lost and not is_clear_of_edges(body.place))
+    }
+  }
+}
+
+test "a peg in play never overlaps another, and never comes back from beyond an edge" (
+  seed: Int,
+  taken: u8,
+) {
+  slide = lively_slide(seed, taken)
+  var have_arrived = Set<Size>()
+  for step in 0..=100 {
+    bodies = slide.bodies_at(F64(step) / 100.0).filter(body => not body.is_lost)
+    for i, body in bodies {
+      if is_clear_of_edges(body.place) { have_arrived.add(body.id) }
+      if have_arrived.has(body.id) {
+        expect body.place.x.abs() < 450.501 and body.place.y.abs() < 350.501
+      }
+
+      for other in bodies[..i] { expect gap(body.place, other.place) > closest }
+    }
+  }
+}
+
+test "a shot that passes clear of a peg leaves it alone, and goes where it was aimed" (
+  peg: Point,
+  side: Side,
+  shot: Shot,
+) {
+  (x, y) = (-506 * side.forward, shot.lane * side.forward)
+  (along_x, along_y) = (shot.forward * side.forward, shot.sideways * side.forward)
+  off_line = (along_x * (peg.y - y) - along_y * (peg.x - x)).abs()
+  if F64(off_line) <= 52.001 * F64(along_x).hypot(F64(along_y)) { return }
+  expect outcome([peg], side, shot) == [peg, Point.on_board(x + along_x, y + along_y)]
 }
