@@ -6,7 +6,7 @@ import ./point { Point }
 import ./scoring { Bands, Token, two_pegs_score_nothing }
 import ./shot { Shot }
 import ./side { Side }
-import ./slide { Slide, are_seen_at, centers_of, is_knocked, leaves_the_rest }
+import ./slide { Body, Slide, are_seen_at, centers_of, is_knocked, leaves_the_rest }
 
 pub const pegs_each = 5
 
@@ -85,6 +85,14 @@ pub fn Game.shoot(edit self, shot: Shot) -> Slide? {
   @pegs = centers_of(slide.bodies_at(1.0), @pegs.size + 1)
   proof leaves_the_rest(slide.bodies_at(1.0), old @pegs, @pegs, slide.legs)
   slide
+}
+
+// The game as it'd be if its pegs stopped where these bodies are.
+pub fn Game.with_pegs_at(self, bodies: [Body]) -> Game {
+  claim result.tokens == @tokens and result.first == @first
+  claim result.pegs == centers_of(bodies, @pegs.size)
+
+  Game { ..self, pegs: centers_of(bodies, @pegs.size) }
 }
 
 pub fn Game.survivors(self, side: Side) -> List<Point> {

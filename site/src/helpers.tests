@@ -50,13 +50,18 @@ pub fn game_after(places: [Point], tokens: List<Token> = sample_tokens) -> Game 
   game
 }
 
-// A third of these are hard shots at a peg, and the rest stop somewhere on the board, so a game of them
-// has knocks, lost pegs and bands that overlap.
+// A third of these are hard shots at a peg, and the rest stop somewhere on the board, so a game of
+// them has knocks, lost pegs and bands that overlap.
 pub fn lively_shot(game: Game, edit rng: Rng) -> Shot {
   side = game.owner(game.pegs.size)
   pegs = game.pegs.filter_map(peg => peg)
   is_attack = not pegs.is_empty() and rng.below(3) == 0
-  target = if is_attack { pegs[rng.below(pegs.size)] } else { at(rng.between(-430, 450) * side.forward, rng.between(-350, 350)) }
+  target = if is_attack {
+    pegs[rng.below(pegs.size)]
+  } else {
+    at(rng.between(-430, 450) * side.forward, rng.between(-350, 350))
+  }
+
   lane = nearest_lane(F64(rng.between(-320, 320)))
   travel = as_seen_by(side, Vector.to(target) - on_rail(side, lane))
   if not is_attack { return Shot.nearest(lane, travel) }

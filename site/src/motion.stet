@@ -15,3 +15,6 @@ pub fn animate(seconds: F64, show: fn(F64)) {
 }
 
 pub fn ease_out(time: F64) -> F64 { 1.0 - (1.0 - time).pow(2.6) }
+
+// A slide is seen from its very start to its very end.
+expect ease_out(0.0) == 0.0 and ease_out(1.0) == 1.0

@@ -2,26 +2,19 @@
 import random
 import storage
 
-import ./band { Band }
 import ./computer { Level }
 import ./game { Game }
 import ./layout { print_tokens }
 import ./motion { animate, ease_out }
-import ./scoring { Bands, Token }
+import ./phase { Phase }
+import ./scoring { Token }
 import ./series { Series }
 import ./shot { Shot }
 import ./side { Side }
-import ./slide { Incident, Slide, at_rest }
+import ./slide { Incident, Slide }
 import ./snap
 import ./sound
 import ./surface { Surface }
-
-pub type Phase =
-  | aiming
-  | sliding(slide: Slide, progress: F64)
-  | snapping(seconds: F64)
-  | counting(done: Size)
-  | finished
 
 // Each tab has its own series, which outlasts a reload.
 live saved = storage.slot<Series?>("series", none, area: :session)
@@ -30,6 +23,13 @@ pub var series = @saved.value else new_series(Level.regular, :worn)
 pub var phase = if @series.game.turn() is none { Phase.finished } else { Phase.aiming }
 
 pub live game = @series.game
+
+// The phase always belongs to this game. A slide is of its latest shot, and nothing snaps early.
+tested claim match @phase {
+  :aiming => @game.turn() is not none
+  :sliding(slide, _) => @game.with_pegs_at(slide.bodies_at(1.0)) == @game
+  else => @game.turn() is none
+}
 
 // Whoever may shoot right now.
 pub live shooter: Side? = if @phase is :aiming { @game.turn() } else { none }
@@ -43,22 +43,8 @@ pub live seconds_fixed: F64? = match @phase {
   else => F64.infinity()
 }
 
-pub live bodies = match @phase {
-  :sliding(slide, progress) => slide.bodies_at(progress)
-  else => at_rest(@game.pegs)
-}
-
-// The bands follow the pegs as they slide, so that the score doesn't give the outcome away.
-pub live bands = if @phase is :sliding(_, _) {
-  Bands { red: sliding_band(:red), blue: sliding_band(:blue) }
-} else {
-  @game.bands()
-}
-
-fn sliding_band(side: Side) -> Band {
-  own = @bodies.filter(body => @game.owner(body.id) == side and not body.is_lost)
-  Band.around(own.filter_map(body => body.place.nearest_point()))
-}
+pub live bodies = @phase.bodies(@game)
+pub live bands = @phase.bands(@game)
 
 // The final count starts small, and saves the biggest prizes and penalties for last.
 live scoring_tokens =

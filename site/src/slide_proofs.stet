@@ -81,3 +81,17 @@ pub proof fn leaves_the_rest(bodies: [Body], before: [Point?], after: [Point?], 
     }
   }
 }
+
+pub proof fn are_seen_at_rest(pegs: [Point?]) {
+  bodies = at_rest(pegs)
+  seen = centers_of(bodies, pegs.size)
+  claim seen == pegs
+
+  prove are_seen_at(seen, bodies)
+  prove every id, peg in pegs { seen[id] == peg } by {
+    if peg is some(center) and bodies.first_where(body => body.id == id) is some(body) {
+      rounds_back(center)
+      prove seen[body.id] == center
+    }
+  }
+}

@@ -1,6 +1,6 @@
 import test_tabs { becomes_true, css, wait }
 
-import ./helpers { exposed_corner, game_after, open_game, pull_for, sample_game }
+import ./helpers { exposed_corner, game_after, has_peg, open_game, pull_for, sample_game }
 
 with test_tabs
 
@@ -9,6 +9,21 @@ test "tokens and tints are drawn where the rules have them" {
   expect tab.attribute(css(".token", text: "−2"), "transform") == "translate(-200.0,50.0)"
   expect tab.texts(css("[transform='translate(-200.0,50.0)'] > .raised")) == ["−2"]
   expect tab.attribute(css(".territory.blue"), "points") == "-100.0,-30.0 300.0,-140.0 300.0,140.0"
+}
+
+test "the outlines hold still when the pegs stop" {
+  tab = open_game(sample_game(7))
+  pull_for(tab, :blue, -420.0, 30.0)
+  tab.pointer_up()
+
+  var outlines = List<Text?>()
+  while not tab.is_visible("Red’s shot") {
+    outlines = Side.all.map(side => tab.attribute(css(".dashes.{side.name}"), "points"))
+    wait(50ms)
+  }
+
+  expect not has_peg(tab, :red, 100, 30)
+  expect outlines == Side.all.map(side => tab.attribute(css(".dashes.{side.name}"), "points"))
 }
 
 test "the score holds until the knock that changes it is seen" {
