@@ -1,7 +1,7 @@
 // How far the page has got in showing a game, and what's on show at each point.
 import ./game { Game }
 import ./point { Point }
-import ./scoring { Bands }
+import ./scoring { Bands, Tally, Token }
 import ./shot { Shot }
 import ./side { Side }
 import ./slide { Body, Slide, are_seen_at, are_seen_at_rest, at_rest }
@@ -25,6 +25,54 @@ pub fn Phase.bands(self, game: Game) -> Bands {
   claim if self is not :sliding(_, _) { result == game.bands() }
 
   game.with_pegs_at(@bodies(game)).bands()
+}
+
+// The tokens that the scores and receipts on show take into account.
+pub fn Phase.counted(self, game: Game) -> List<Token> {
+  match self {
+    :snapping(_) => []
+    :counting(done) => game.bands().count_order(game.tokens)[..done]
+    else => game.tokens
+  }
+}
+
+// The score that's on show.
+pub fn Phase.score(self, game: Game, side: Side) -> Int {
+  spec bands = game.bands()
+  spec order = bands.count_order(game.tokens)
+  claim if self is :aiming | :finished { result == bands.score(side, game.tokens) }
+
+  // The count starts from nothing, adds one token at each step, and ends on the game's score.
+  claim if self is :snapping(_) { result == 0 }
+  claim if self is :counting(done) {
+    done <= order.size and result == bands.score(side, order[..done])
+  }
+
+  claim if self is :counting(done) and done == order.size {
+    result == bands.score(side, game.tokens)
+  }
+
+  @bands(game).score(side, @counted(game))
+}
+
+// The receipt that's on show.
+pub fn Phase.tally(self, game: Game, side: Side) -> Tally {
+  claim result.prizes + result.penalties == result.total == @score(game, side)
+  claim if self is :finished { result == game.bands().tally(side, game.tokens) }
+
+  @bands(game).tally(side, @counted(game))
+}
+
+// This is none until the count is over, and after a draw.
+pub fn Phase.winner(self, game: Game) -> Side? {
+  spec bands = game.bands()
+  claim every side: Side {
+    (result == side)
+      == (self is :finished
+        and bands.score(side, game.tokens) > bands.score(side.other(), game.tokens))
+  }
+
+  if self is :finished { game.bands().leader(game.tokens) } else { none }
 }
 
 // A claim can't take a shot, so these two rules are functions, which are only here to be proved.

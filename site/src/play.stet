@@ -45,20 +45,8 @@ pub live seconds_fixed: F64? = match @phase {
 
 pub live bodies = @phase.bodies(@game)
 pub live bands = @phase.bands(@game)
-
-// The final count starts small, and saves the biggest prizes and penalties for last.
-live scoring_tokens =
-  @game.tokens.filter(token => @bands.fate(token) is :held(_)).sorted_by(token => token.value.abs())
-
-// The tokens that the scores on show take into account.
-pub live counted: List<Token> = match @phase {
-  :snapping(_) => []
-  :counting(done) => @scoring_tokens[..done]
-  else => @game.tokens
-}
-
-// This is none until the count is over, and after a draw.
-pub live winner: Side? = if @phase is :finished { @bands.leader(@game.tokens) } else { none }
+pub live counted = @phase.counted(@game)
+pub live winner = @phase.winner(@game)
 
 pub fn wins(side: Side) -> Int {
   @series.earlier_wins(side) + if @winner == side { 1 } else { 0 }
@@ -146,7 +134,7 @@ fn show_snap() {
 
 fn show_count() {
   @phase = :counting(0)
-  for i, token in copy @scoring_tokens {
+  for i, token in @bands.count_order(@game.tokens) {
     await sleep(220ms)
     @phase = :counting(i + 1)
     sound.count(token.value)

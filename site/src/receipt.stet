@@ -2,7 +2,7 @@
 import math { tau }
 
 import ./paths
-import ./scoring { Token }
+import ./scoring { Tally }
 import ./shot { as_seen_by }
 import ./side { Side }
 import ./vector { Vector }
@@ -10,19 +10,16 @@ import ./words
 
 const deck_middle = Vector { x: -573.0 }
 
-pub view Receipt(side: Side, name: Str, haul: List<Token>, is_winner: Bool) {
-  live prizes = haul.sum(token => max(token.value, 0))
-  live penalties = haul.sum(token => min(token.value, 0))
-
+pub view Receipt(side: Side, name: Str, tally: Tally, is_winner: Bool) {
   <g class="receipt {side.name}" transform={paths.move_to(as_seen_by(side, deck_middle))}>
     <g class="ticket upright" class.winning={is_winner}>
       <rect class="slip" x="-102" y="-102" width="204" height="204" rx="12"/>
       <path class="banner" d="M -102 -56 v -34 q 0 -12 12 -12 h 180 q 12 0 12 12 v 34 Z"/>
       <text class="name" y="-78">{name}</text>
-      <Line label="Prizes" amount={words.signed(@prizes)} y={-26}/>
-      <Line label="Penalties" amount={words.signed(@penalties)} y={8}/>
+      <Line label="Prizes" amount={words.signed(tally.prizes)} y={-26}/>
+      <Line label="Penalties" amount={words.signed(tally.penalties)} y={8}/>
       <path class="perforation" d="M -88 34 H 88"/>
-      <text class="total" y="68">{words.points(@prizes + @penalties)}</text>
+      <text class="total" y="68">{words.points(tally.total)}</text>
       if is_winner {
         for x in [-70, 70] {
           <polygon

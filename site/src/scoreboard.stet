@@ -20,7 +20,7 @@ pub view Scoreboard() {
 
 view Player(side: Side) {
   live in_hand = play.game.pegs_in_hand(side)
-  live score = play.bands.score(side, play.counted)
+  live score = play.phase.score(play.game, side)
 
   <div class="player {side.name}" class.up={play.shooter == side}>
     <div class="who">

@@ -1,6 +1,9 @@
-import test_tabs { becomes_true, css }
+import test_tabs { BrowserTab, becomes_true, css, wait }
 
-import ./helpers { exposed_corner, game_after, open_game, sample_game, slide_to }
+import ./game { Game }
+import ./helpers {
+  exposed_corner, game_after, lively_game, model_haul, open_game, sample_game, slide_to,
+}
 import ./shot { Shot }
 
 with test_tabs
@@ -44,6 +47,56 @@ test "the tokens are counted from nothing, and only then is there a winner" {
   expect tab.texts(css(".receipt.red text")) == ["Red", "Prizes", "+12", "Penalties", "−2", "10"]
   expect tab.texts(css(".receipt.blue text")) == ["Blue", "Prizes", "+1", "Penalties", "−3", "−2"]
   expect tab.count(css(".red .winning")) == 1 and tab.count(css(".blue .winning")) == 0
+}
+
+fn numbers(tab: BrowserTab, selector: Str) -> List<Int> {
+  tab.texts(css(selector)).map(text => text.replace("−", "-").to_int() else panic("not a number"))
+}
+
+fn expect_final_figures(tab: BrowserTab, game: Game) {
+  for side in Side.all {
+    haul = model_haul(game, side)
+    lead = haul.sum() - model_haul(game, side.other()).sum()
+    expect numbers(tab, ".token.{side.name}") == haul
+    expect numbers(tab, ".{side.name} .score") == [haul.sum()]
+    expect numbers(tab, ".{side.name} .total") == [haul.sum()]
+    expect numbers(tab, ".{side.name} .amount")
+      == [haul.filter(value => value > 0).sum(), haul.filter(value => value < 0).sum()]
+    expect tab.count(css(".{side.name} .winning, .{side.name} .wins"))
+      == if lead > 0 { 2 } else { 0 }
+    if lead > 0 { expect tab.is_visible("{side.title} wins by {lead}") }
+    expect tab.is_visible("It’s a draw") == (lead == 0)
+  }
+}
+
+test "the final figures agree with a model" {
+  game = lively_game(each(0..20), 10)
+  expect_final_figures(open_game(game), game)
+}
+
+test "the count pays each token once, in a step of its own, and ends on the final figures" {
+  set_time_limit(120s)
+  var game = lively_game(each(0..4), 9)
+  tab = open_game(game)
+
+  // The first arrow key aims down the middle, and goes 20 past the opening reach.
+  side = game.owner(9)
+  for key in [if side == :red { "right" } else { "left" }, "space"] { tab.press(key) }
+  _ = game.shoot(Shot { lane: 0, forward: 526 })
+  expect becomes_true(10s, () => tab.count(css(".receipt")) == 2)
+
+  var paid = 0
+  while not tab.is_visible("final score") {
+    now_paid = tab.count(css(".token.red, .token.blue"))
+    expect now_paid == paid or now_paid == paid + 1
+    paid = now_paid
+    sums = Side.all.map(owner => numbers(tab, ".token.{owner.name}").sum())
+    expect numbers(tab, ".score") == sums and numbers(tab, ".total") == sums
+    wait(100ms)
+  }
+
+  expect paid == Side.all.sum(owner => model_haul(game, owner).size) and paid > 0
+  expect_final_figures(tab, game)
 }
 
 test "a game in which every peg is lost is a draw" {

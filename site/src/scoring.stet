@@ -35,7 +35,7 @@ pub fn Bands.fate(self, token: Token) -> Fate {
   }
 }
 
-pub fn Bands.haul(self, side: Side, tokens: [Token]) -> List<Token> {
+fn Bands.haul(self, side: Side, tokens: [Token]) -> List<Token> {
   tokens.filter(token => @fate(token) == :held(side))
 }
 
@@ -47,6 +47,34 @@ pub fn Bands.score(self, side: Side, tokens: [Token]) -> Int {
 
 spec fn worth(token: Token, own: Band, rival: Band) -> Int {
   if own.encloses(token.center) and not rival.encloses(token.center) { token.value } else { 0 }
+}
+
+// One player's score, in the lines that their receipt has.
+pub data Tally { prizes: Int, penalties: Int, total: Int }
+
+pub fn Bands.tally(self, side: Side, tokens: [Token]) -> Tally {
+  claim result.prizes == tokens.sum(token => max(worth(token, @of(side), @of(side.other())), 0))
+  claim result.penalties == tokens.sum(token => min(worth(token, @of(side), @of(side.other())), 0))
+  claim result.prizes + result.penalties == result.total == @score(side, tokens)
+
+  haul = @haul(side, tokens)
+  prizes = haul.sum(token => max(token.value, 0))
+  penalties = haul.sum(token => min(token.value, 0))
+  Tally { prizes, penalties, total: prizes + penalties }
+}
+
+// The final count starts small, and saves the biggest prizes and penalties for last.
+pub fn Bands.count_order(self, tokens: [Token]) -> List<Token> {
+  // It has each token that's inside exactly one band, once, and no other.
+  claim is_permutation(
+    result,
+    tokens.filter(token => @red.encloses(token.center) != @blue.encloses(token.center)),
+  )
+  claim every i in 1..result.size { result[i - 1].value.abs() <= result[i].value.abs() }
+  claim every side: Side { @score(side, result) == @score(side, tokens) }
+  claim every side: Side { @tally(side, result) == @tally(side, tokens) }
+
+  tokens.filter(token => @fate(token) is :held(_)).sorted_by(token => token.value.abs())
 }
 
 // This is none for a draw.

@@ -110,7 +110,7 @@ view Receipts() {
     <Receipt
       side={side}
       name={words.name(play.series, side)}
-      haul={play.bands.haul(side, play.counted)}
+      tally={play.phase.tally(play.game, side)}
       is_winner={play.winner == side}
     />
   }
