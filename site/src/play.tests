@@ -1,7 +1,8 @@
+import json
 import test_tabs { css, open_blank_tab, open_tab, wait }
 
 import ./helpers {
-  game_after, has_peg, open_game, open_series, pull_for, sample_game, sample_tokens, slide_to,
+  at, game_after, has_peg, open_game, open_series, pull_for, sample_game, sample_tokens, slide_to,
   ten_places,
 }
 
@@ -75,6 +76,23 @@ test "a game adds a win to its winner's earlier ones, and a draw adds none" {
   expect tab.texts(css(".wins")) == [red, blue]
   tab.reload()
   expect tab.texts(css(".wins")) == [red, blue] and tab.is_visible("Blue’s shot")
+}
+
+test "on a worn table, the pegs drift from where they're aimed" {
+  tab = open_game(sample_game(0), surface: :worn)
+  aims = [at(200, -250), at(-200, -80), at(200, 80), at(-200, 250)]
+  for id, aim in aims {
+    slide_to(tab, if id % 2 == 0 { :red } else { :blue }, F64(aim.x), F64(aim.y))
+  }
+
+  after = json.decode<Series>(tab.stored(:session, "series") else panic("nothing was saved"))
+  misses = List.filled_by(aims.size, id => {
+    peg = after.game.pegs[id] else panic("a peg was lost")
+    F64(peg.x - aims[id].x).hypot(F64(peg.y - aims[id].y))
+  })
+
+  // Each was sent 706, and 9% of that is about 64.
+  expect misses.all(miss => miss < 65.0) and misses.any(miss => miss > 20.0)
 }
 
 test "another tab has a match of its own" {

@@ -19,6 +19,10 @@ pub fn Surface.spread(self, shot: Shot) -> F64 { @drift * shot.travel().length()
 
 // The shot that really happens when this one is aimed.
 pub fn Surface.disturb(self, shot: Shot, edit rng: random.Rng) -> Shot {
+  claim result.lane == shot.lane
+  claim if self == :polished { result == shot }
+
+  if @drift == 0.0 { return shot }
   miss = Vector.at_angle(tau * rng.float()) * (@spread(shot) * rng.float().sqrt())
   Shot.nearest(shot.lane, shot.travel() + miss)
 }
