@@ -18,6 +18,9 @@ const outer_values: List<Value> = [5, 3, 3, 2, -4, -6]
 
 // Each token has a twin straight across the middle, so the table looks the same from both ends.
 pub fn print_tokens(seed: Int) -> List<Token> {
+  claim result.size == 24
+  claim every token in result { result.has(twin(token)) }
+
   var rng = random.new(seed)
   values = rng.sample(inner_values, inner_values.size) + rng.sample(outer_values, outer_values.size)
   places = scatter(edit rng, values.size).sorted_by(place => place.x * place.x + place.y * place.y)
@@ -29,6 +32,10 @@ pub fn print_tokens(seed: Int) -> List<Token> {
   }
 
   tokens
+}
+
+spec fn twin(token: Token) -> Token {
+  Token { ..token, center: Point { x: -token.center.x, y: -token.center.y } }
 }
 
 fn scatter(edit rng: random.Rng, count: Size) -> List<Point> {
