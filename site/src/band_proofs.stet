@@ -69,6 +69,7 @@ proof fn overtakes(peg: Point, best: Point, seen: [Point], corner: Point, headin
       is_passed_over(other, peg, corner, heading)
     }
   } by {
+    // The new choice is outside the old one, which was outside the rest.
     clockwise_is_transitive(facing(heading), corner, peg, best, other)
   }
 }
@@ -87,9 +88,6 @@ proof fn turns_the_corner(last: Edge, next: Point, pegs: [Point], heading: Headi
   require is_taut(last, pegs) and is_whole(last, pegs) and pegs.has(next)
   claim every peg in pegs {
     if is_ahead(last.to, peg, heading) { turn(last.to, next, peg) > 0 }
-  } by {
-    prove turn(last.from, last.to, next) > 0
-    turns_balance(facing(heading), last.to, next, last.from, peg)
   }
 }
 

@@ -137,6 +137,7 @@ pub proof fn scores_as_the_spec_says(game: Game, side: Side) {
     bands.of(side).encloses(token.center) == is_surrounded(token.center, own)
       and bands.of(side.other()).encloses(token.center) == is_surrounded(token.center, rival)
   } by {
+    // Each band encloses just what its pegs surround.
     encloses_just_the_surrounded(bands.of(side), token.center)
     encloses_just_the_surrounded(bands.of(side.other()), token.center)
   }

@@ -88,11 +88,21 @@ pub fn bands_follow_the_pegs(
   claim result
 
   slide = game.shoot(shot) else return true
-  frame = Phase.sliding(slide, progress)
-  prove are_seen_at(game.with_pegs_at(frame.bodies(game)).pegs, frame.bodies(game))
-  frame.bands(game).of(side).pegs.has(center) == slide.bodies_at(progress).any(body => {
+  bodies = slide.bodies_at(progress)
+  bands = Phase.sliding(slide, progress).bands(game)
+  proof survivors_are_drawn(game.with_pegs_at(bodies), bodies, side, center)
+  bands.of(side).pegs.has(center) == is_drawn_at(center, bodies, game, side)
+}
+
+fn is_drawn_at(center: Point, bodies: [Body], game: Game, side: Side) -> Bool {
+  bodies.any(body => {
     game.owner(body.id) == side and not body.is_lost and body.place.nearest_point() == center
   })
+}
+
+proof fn survivors_are_drawn(seen: Game, bodies: [Body], side: Side, center: Point) {
+  require are_seen_at(seen.pegs, bodies)
+  claim seen.survivors(side).has(center) == is_drawn_at(center, bodies, seen, side)
 }
 
 // A slide's last frame has the very bands that are then scored.

@@ -63,6 +63,7 @@ pub fn Slide.new(pegs: [Point?], side: Side, shot: Shot) -> Slide {
   }
 
   if legs[legs.size - 1].last_fall() is some(leg) {
+    // Like any other leg, this one leaves the untouched pegs alone.
     proof stays_faithful(legs, leg, pegs)
     legs.push(leg)
   }

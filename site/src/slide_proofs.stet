@@ -34,11 +34,6 @@ proof fn stays_true(
   require every body in before { not hits(incident, body.id) or is_knocked(body.id, legs) }
   claim is_true_to(after, pegs, legs)
 
-  prove every i, body in before {
-    after[i].id == body.id and any other in after { other.id == body.id }
-  }
-
-  prove are_all_shown(after, pegs)
   prove every i, body in after { is_knocked(body.id, legs) or is_as_it_was(body, pegs) } by {
     prove is_knocked(before[i].id, legs) or is_as_it_was(before[i], pegs)
     if pegs.get(body.id) is some(some(center)) { rounds_back(center) }
@@ -51,9 +46,6 @@ proof fn stays_faithful(legs: [Leg], leg: Leg, pegs: [Point?]) {
   claim is_faithful(legs + [leg], pegs)
 
   longer = legs + [leg]
-  prove identical(longer[legs.size], leg)
-  prove every i, earlier in legs { identical(longer[i], earlier) }
-  prove every earlier in legs { is_true_to(earlier.bodies, pegs, longer) }
   stays_true(leg.bodies, legs[legs.size - 1].bodies, leg.incident, pegs, longer)
 }
 
@@ -77,7 +69,6 @@ pub proof fn leaves_the_rest(bodies: [Body], before: [Point?], after: [Point?], 
   claim every id, peg in before { is_knocked(id, legs) or after[id] == peg } by {
     if peg is some(center) and bodies.first_where(body => body.id == id) is some(body) {
       rounds_back(center)
-      prove is_knocked(id, legs) or after[body.id] == center
     }
   }
 }
@@ -87,11 +78,9 @@ pub proof fn are_seen_at_rest(pegs: [Point?]) {
   seen = centers_of(bodies, pegs.size)
   claim seen == pegs
 
-  prove are_seen_at(seen, bodies)
   prove every id, peg in pegs { seen[id] == peg } by {
     if peg is some(center) and bodies.first_where(body => body.id == id) is some(body) {
       rounds_back(center)
-      prove seen[body.id] == center
     }
   }
 }
