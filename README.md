@@ -38,29 +38,56 @@ SPEC.md leaves these open, so they were decided here:
 
 ## What's proved
 
-- **The band** (band.stet) is a closed loop from peg to peg, with no peg outside any edge. It
-  encloses all that's inside any triangle of its pegs, and nothing beyond any straight line that
-  has all the pegs on one side. With fewer than three pegs it encloses nothing. Finding it always
-  ends, and never panics. The claims and the code share `turn`, the one-line formula for which side
-  of a line a point is on.
-- **The score** (scoring.stet) is the sum of the whole values of the tokens that are inside that
-  player's band and not the other's. It's 0 with fewer than three pegs. The higher score leads.
-- **The game** (game.stet) alternates turns, and takes no shot after the tenth. A lost peg never
-  comes back. With the pegs at rest, each band goes around all of its player's surviving pegs and no
-  others.
+Finding a band is proved to end without a panic. The other proofs are about calls that return.
+
+- **The band** (band.stet) encloses a center if and only if there's a peg beyond that center in
+  every direction. That settles every center: the middle of a square of four pegs is inside, and one
+  that's exactly on the band isn't. With fewer than three pegs it encloses nothing. Its outline is a
+  closed loop from peg to peg that goes round once, with no peg outside it and no corner partway
+  along a side. The claims about the outline share `turn` and `progress` with the code, which are
+  short formulas for which side of a line a point is on and how far along it is. The claim about
+  what's enclosed shares nothing.
+- **The score** (scoring.stet, game.stet) is the sum of the whole values of the tokens that this
+  player's surviving pegs surround and the other's don't. It's 0 with fewer than three survivors.
+  The higher score leads.
+- **The game** (game.stet) starts with five pegs each, alternates turns, and takes no shot after the
+  tenth. Each new peg is its shooter's, and a lost peg never comes back.
+- **A shot** (game.stet, slide.stet) leaves each peg at the point nearest to where its slide ends,
+  and loses just those that the slide shows as fallen. A peg that's in none of the slide's knocks
+  never stirs, and is neither moved nor lost. That a knock is between pegs that really touch is only
+  tested.
+- **During a slide** (phase.stet), each band goes around just those of its pegs that are on the
+  board at that moment. At the slide's end, the bands are the very ones that are then scored.
+- **The final count** (scoring.stet, phase.stet) lists each token that's inside exactly one band,
+  once, and no other. The score at each step is that of the tokens so far, so it starts at 0 and
+  ends on the game's score. A receipt's prizes and penalties add up to its total, which is the score
+  at that step. There's a winner only once the count is over, and it's the higher score. That the
+  page takes every step, in order, is only tested.
 - **The match** (series.stet) goes on to its next game only when this one is over, and the other
-  player then starts.
+  player then starts. A decided game adds one win to its winner, and a draw adds none. Earlier wins,
+  the opponent and the surface are kept.
+- **A new table** (layout.stet) has 24 tokens, each with a twin straight across the middle. A
+  polished table (surface.stet) leaves a shot exactly as it was aimed.
 
 ## What's only tested
 
-- That the band goes round just once, with no corner partway along an edge. It's also compared with
-  a separate model, on crowded grids and across the board.
-- Sliding, knocks and drift, and so which pegs survive and where they stop.
-- How tables are printed, and how well the computer plays.
-- All that the page draws and says, including the outlines and scores during a slide and the count
-  of wins, and its handling of the mouse, touch, keys, reloads and small screens.
+- The physics. In generated games, pegs change course only when they touch, never pass through each
+  other, and fall just when they're off the paper. A peg that meets nothing stops where it was sent,
+  and every slide ends. How hard pegs rebound is checked on a few examples.
+- That a worn table's drift is up to 9%, that tokens keep apart, and how well the computer plays.
+- That the page's phase belongs to its game: the slide on show is of the latest shot, and nothing
+  snaps before the tenth. A `tested claim` in play.stet checks that as the page tests run.
+- That a slide is shown to its very end, and that the scoreboard adds a finished game's win to the
+  earlier ones.
+- All that the page draws and says, since no proof reaches a view. The final scores, receipts and
+  verdict are read back on twenty generated games and compared with a separate model, and four more
+  games are followed through each step of the count.
+- The page's handling of the mouse, touch, keys, reloads and small screens.
 
 No test listens to the sounds.
+
+A saved match is checked as it's read, for places on the board, tokens' values and at most ten pegs.
+One that fails gives a new match.
 
 ## The code
 
@@ -68,8 +95,9 @@ It's all in site/src.
 
 | | |
 |-|-|
-| Rules, with no vars or views | point, side, band, band_proofs, scoring, game, series |
-| Other plain functions | vector, shot, slide, surface, pull, layout, computer, snap, frame, paths, words |
+| Rules, with no vars or views | point, side, band, scoring, slide, game, series, phase |
+| Their longer proofs | band_proofs, slide_proofs |
+| Other plain functions | vector, shot, surface, pull, layout, computer, snap, frame, paths, words |
 | State and timing | play, controls, keys, opponent, motion, sound |
 | Views | app, scoreboard, caption, setup, help, and tabletop with the drawings that it imports |
 
