@@ -29,3 +29,8 @@ test "an unsteady hand can carry the peg along the rail without shooting it" {
   pull = pull_along(List.filled_by(31, i => (-506.0 - 3.0 * F64(i), 10.0 * F64(i))))
   expect pull.lane == 300 and pull.shot() is none
 }
+
+test "a quick sweep along the rail doesn't shoot the peg either" {
+  pull = pull_along([(-506.0, 0.0), (-536.0, 100.0), (-566.0, 200.0), (-596.0, 300.0)])
+  expect pull.shot() is none and pull.lane == 300
+}
