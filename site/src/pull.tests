@@ -34,3 +34,24 @@ test "a quick sweep along the rail doesn't shoot the peg either" {
   pull = pull_along([(-506.0, 0.0), (-536.0, 100.0), (-566.0, 200.0), (-596.0, 300.0)])
   expect pull.shot() is none and pull.lane == 300
 }
+
+type Stroke = Int where -320 <= it <= 320
+type Reports = Int where 1 <= it <= 40
+
+// A fast hand, or a slow screen, reports the same stroke in fewer and longer moves.
+test "whether a stroke from the rail is a shot depends on its shape, and not on its speed" (
+  back: Stroke,
+  along: Stroke,
+  reports: Reports,
+) {
+  // The half keeps it off the very border between the two.
+  (x, y) = (F64(back) + 0.5, F64(along))
+  pull = pull_along(List.filled_by(reports + 1, i => {
+    share = F64(i) / F64(reports)
+    (-506.0 - x * share, y * share)
+  }))
+
+  is_shot = x - 0.4 * y.abs() > 20.0
+  expect (pull.shot() is not none) == is_shot
+  expect is_shot or pull.lane == along
+}
