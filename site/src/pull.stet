@@ -28,11 +28,14 @@ pub fn Pull.new(press: Vector, lane: Lane) -> Pull {
 }
 
 pub fn Pull.move_to(edit self, hand: Vector) {
+  drift = (hand.y - @anchor.y).abs() * forgiven_drift
+
+  // Once it's pulled back, a sideways move is part of the aim, and nothing is forgiven.
+  needed = if @shot() is none { slack + drift } else { slack }
   @hand = hand
-  if not @is_on_deck or @anchor.x - hand.x >= slack { return }
+  if not @is_on_deck or @anchor.x - hand.x >= needed { return }
 
   // Until it's pulled back, the peg follows the hand along the rail.
-  drift = (hand.y - @anchor.y).abs() * forgiven_drift
   @anchor = Vector { x: hand.x.clamp(@anchor.x - drift, @anchor.x), y: hand.y }
   @lane = nearest_lane(hand.y)
 }
