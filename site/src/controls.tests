@@ -53,3 +53,13 @@ test "on a phone, Red pulls down to shoot up the screen" {
   wait(3s)
   expect has_peg(tab, :red, -36, 20)
 }
+
+test "lifting a finger that was pulling in the last match doesn't shoot in the new one" {
+  tab = open_game(sample_game(1))
+  tab.finger_down(css("#table"), 506.0, 0.0)
+  tab.finger_move(css("#table"), 600.0, 0.0)
+  tab.click("New match")
+  tab.click("Start match")
+  tab.finger_up()
+  expect tab.count(css(".spent")) == 0
+}
