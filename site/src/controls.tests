@@ -1,6 +1,7 @@
 import test_tabs { css, open_tab, wait }
 
 import ./helpers { has_peg, open_game, pull_for, sample_game, slide_to }
+import ./side
 
 with test_tabs
 
@@ -62,4 +63,26 @@ test "lifting a finger that was pulling in the last match doesn't shoot in the n
   tab.click("Start match")
   tab.finger_up()
   expect tab.count(css(".spent")) == 0
+}
+
+type Handling = carried_by_keys | aimed_by_keys | tapped | held | pulled
+
+test "a new match starts with the peg in the middle and no aim, whatever either player was doing" {
+  side = each(side.Side.red, side.Side.blue)
+  rail = -506.0 * F64(side.forward)
+  tab = open_game(sample_game(if side == :red { 0 } else { 1 }))
+  handling = each(Handling.all)
+  if handling is :carried_by_keys | :aimed_by_keys {
+    tab.press("s")
+    if handling == :aimed_by_keys { tab.press("up") }
+  } else {
+    tab.finger_down(css("#table"), rail, 150.0)
+    if handling == :pulled { tab.finger_move(css("#table"), 1.2 * rail, 150.0) }
+    if handling == :tapped { tab.finger_up() }
+  }
+
+  tab.click("New match")
+  tab.click("Start match")
+  expect tab.attribute(css(".launcher.red"), "transform") == "translate(-506.0,0.0)"
+  expect tab.count(css(".guide, .spring, .pulling")) == 0
 }
