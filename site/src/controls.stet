@@ -59,10 +59,16 @@ pub fn move_along_rail(distance: F64) {
 pub fn let_go() {
   lined_up = @shot else return cancel()
   play.shoot(lined_up)
-  @grip = :idle(0)
 }
 
 pub fn cancel() { @grip = :idle(@lane) }
+
+// A grip belongs to one turn, whether that ends with a shot or with a new match.
+task start_each_turn_afresh {
+  restart on play.game
+
+  @grip = :idle(0)
+}
 
 // A button that's let go in another window is never reported.
 task cancel_on_leaving {
