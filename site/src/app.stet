@@ -7,7 +7,10 @@ import ./keys
 import ./scoreboard { Scoreboard }
 import ./setup { Setup }
 import ./sound
+import ./speaker { Speaker, WebAudio }
 import ./tabletop { Tabletop }
+
+with Speaker = WebAudio {}
 
 type Topic = setup | help
 

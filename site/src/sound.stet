@@ -1,18 +1,15 @@
 // The game's sounds, which are all made from short tones.
-import browser
 import storage
+
+import ./speaker { Speaker, Tone }
 
 live muting = storage.slot("muted", false)
 pub live is_muted = @muting.value
 
-var audio: AudioContext? = none
-
 pub fn toggle() { @muting.set(not @is_muted) }
 
 // A browser allows sound only after a press, so call this from one.
-pub fn wake() {
-  if @audio is none and window.supports("AudioContext") { @audio = AudioContext() }
-}
+pub fn wake() { Speaker.wake() }
 
 pub fn launch() {
   play(Tone { from: 210.0, to: 70.0, seconds: 0.16, volume: 0.3 })
@@ -44,23 +41,6 @@ pub fn count(value: Int) {
   }
 }
 
-// It glides between two pitches, in hertz, as it dies away.
-data Tone { from: F64, to: F64, seconds: F64, volume: F64, is_buzzy: Bool = false }
-
 fn play(tone: Tone) {
-  if @is_muted { return }
-  context = @audio else return
-  (start, end) = (context.current_time, context.current_time + tone.seconds)
-
-  source = OscillatorNode(context, type: if tone.is_buzzy { :sawtooth } else { :triangle })
-  source.frequency.set_value_at_time(tone.from, start)
-  source.frequency.exponential_ramp_to_value_at_time(tone.to, end)
-  fader = GainNode(context)
-  fader.gain.set_value_at_time(tone.volume, start)
-  fader.gain.exponential_ramp_to_value_at_time(0.001, end)
-
-  source.connect(fader)
-  fader.connect(context.destination)
-  source.start(start)
-  source.stop(end)
+  if not @is_muted { Speaker.play(tone) }
 }

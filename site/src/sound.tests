@@ -1,0 +1,40 @@
+import test_tabs { wait }
+
+import ./helpers { exposed_corner, game_after, open_game, sample_game }
+
+// As in a browser, a tone that comes before it's woken is lost.
+shared type Ear { is_awake: Bool = false, pitches: List<F64> = [] }
+
+Ear is Speaker {
+  fn wake(edit self) { @is_awake = true }
+
+  fn play(edit self, tone: Tone) {
+    if @is_awake { @pitches.push(tone.from) }
+  }
+}
+
+with test_tabs, Speaker = Ear {}
+
+const launch_pitches: List<F64> = [210.0]
+const knock_pitches: List<F64> = [1900.0, 320.0]
+const fall_pitches: List<F64> = [380.0]
+
+test "a launch, a knock and a fall are each heard once, in order" {
+  tab = open_game(game_after(exposed_corner))
+  for _ in 0..35 { tab.press("left") }
+  tab.press("space")
+  wait(3s)
+  expect Speaker.pitches == launch_pitches + knock_pitches + fall_pitches
+}
+
+test "nothing is heard while it's muted" {
+  tab = open_game(sample_game(0))
+  tab.click("Mute")
+  for key in ["right", "space"] { tab.press(key) }
+  wait(3s)
+  expect Speaker.pitches.is_empty()
+
+  tab.click("Mute")
+  for key in ["left", "space"] { tab.press(key) }
+  expect Speaker.pitches == launch_pitches
+}
