@@ -1,6 +1,6 @@
 import test_tabs { wait }
 
-import ./helpers { exposed_corner, game_after, open_game, sample_game }
+import ./helpers { exposed_corner, game_after, open_game, sample_game, slide_to }
 
 // As in a browser, a tone that comes before it's woken is lost.
 shared type Ear { is_awake: Bool = false, pitches: List<F64> = [] }
@@ -36,5 +36,10 @@ test "nothing is heard while it's muted" {
 
   tab.click("Mute")
   for key in ["left", "space"] { tab.press(key) }
+  expect Speaker.pitches == launch_pitches
+}
+
+test "the first shot after the page loads is heard" {
+  slide_to(open_game(sample_game(0)), :red, 0.0, 0.0)
   expect Speaker.pitches == launch_pitches
 }
