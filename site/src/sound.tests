@@ -1,4 +1,4 @@
-import test_tabs { wait }
+import test_tabs { css, wait }
 
 import ./helpers { exposed_corner, game_after, open_game, sample_game, slide_to }
 
@@ -39,7 +39,19 @@ test "nothing is heard while it's muted" {
   expect Speaker.pitches == launch_pitches
 }
 
-test "the first shot after the page loads is heard" {
-  slide_to(open_game(sample_game(0)), :red, 0.0, 0.0)
+type Device = mouse | finger | keyboard
+
+test "the first shot after the page loads is heard, however it's taken" {
+  tab = open_game(sample_game(0))
+  match each(Device.all) {
+    :mouse => slide_to(tab, :red, 0.0, 0.0)
+    :finger => {
+      tab.finger_down(css("#table"), -506.0, 0.0)
+      tab.finger_move(css("#table"), -580.0, 0.0)
+      tab.finger_up()
+    }
+    :keyboard => for key in ["right", "space"] { tab.press(key) }
+  }
+
   expect Speaker.pitches == launch_pitches
 }
