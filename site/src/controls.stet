@@ -3,6 +3,7 @@ import ./play
 import ./point { half_length }
 import ./pull { Pull }
 import ./shot { Lane, Shot, as_seen_by, nearest_lane, rail_setback }
+import ./sound
 import ./vector { Vector }
 
 type Grip = idle(Lane) | pulling(pointer: Int, pull: Pull) | keyed(Shot)
@@ -58,6 +59,9 @@ pub fn move_along_rail(distance: F64) {
 
 pub fn let_go() {
   lined_up = @shot else return cancel()
+
+  // The page wakes the speaker at any press, but hears of this one only after the launch.
+  sound.wake()
   play.shoot(lined_up)
 }
 
