@@ -1,6 +1,6 @@
 import test_tabs { css, wait }
 
-import ./helpers { has_peg, open_game, pull_for, sample_game }
+import ./helpers { at, game_after, has_peg, open_game, pull_for, sample_game }
 
 with test_tabs
 
@@ -44,4 +44,13 @@ test "an aim doesn't carry over into a new match" {
   tab.click("New match")
   tab.click("Start match")
   expect tab.count(css(".guide")) == 0
+}
+
+// Only a peg within 2 of lane 10 passes straight between these two.
+test "the keys can send a peg through a narrow gap" {
+  tab = open_game(game_after([at(-100, -44), at(-100, 64)]))
+  for _ in 0..5 { tab.press("shift+s") }
+  for key in ["right", "space"] { tab.press(key) }
+  wait(3s)
+  expect has_peg(tab, :red, 20, 10)
 }
