@@ -15,8 +15,8 @@ tried only in Chromium. Running it needs Node 22.15 or later, and its tests need
 ## Playing
 
 Press anywhere along your rail, **pull back and let go**. A pull that starts out on the paper aims
-more finely. On a keyboard, the arrows aim (finely with Shift), W and S move along the rail, Space
-shoots and Escape cancels.
+more finely. On a keyboard, the arrows aim and W and S move along the rail, both finely with Shift.
+Space shoots and Escape cancels.
 
 **New match** offers a friend or one of three computers, and a choice of table. On a worn table a
 peg drifts by up to 9% of its distance, for the computer as for you, and on a polished one it

@@ -56,9 +56,10 @@ view Controls() {
       <KeyCaps keys="up"/>
       <KeyCaps keys="down"/>
       <KeyCaps keys="right"/>
-      "aim, finely with Shift"
+      "aim"
     </span>
     <span><KeyCaps keys="w"/><KeyCaps keys="s"/>"move along the rail"</span>
+    <span>"Hold Shift for finer steps"</span>
     <span><KeyCaps keys="space"/>"shoot"</span>
     <span><KeyCaps keys="escape"/>"cancel"</span>
   </p>

@@ -23,6 +23,8 @@ const lining_up: List<Command<Order>> = [
   Command { id: :aim(0.0, fine_step), label: "Nudge down", keys: "shift+down" },
   Command { id: :carry(-step), label: "Move up the rail", keys: "w" },
   Command { id: :carry(step), label: "Move down the rail", keys: "s" },
+  Command { id: :carry(-fine_step), label: "Nudge up the rail", keys: "shift+w" },
+  Command { id: :carry(fine_step), label: "Nudge down the rail", keys: "shift+s" },
 ]
 
 // These are listed only while a shot is lined up, so that Space still presses a button.
