@@ -9,6 +9,7 @@ import ./point { Point, X, Y }
 import ./series { Series }
 import ./shot { Shot, as_seen_by, nearest_lane, on_rail }
 import ./side { Side }
+import ./speaker { Speaker, Tone }
 import ./surface { Surface }
 import ./vector { Vector }
 
@@ -125,4 +126,15 @@ pub fn slide_to(tab: BrowserTab, side: Side, x: F64, y: F64) {
 // Whether one of this side's pegs is drawn at (x, y).
 pub fn has_peg(tab: BrowserTab, side: Side, x: Int, y: Int) -> Bool {
   tab.count(css(".peg.{side.name}[transform='translate({x}.0,{y}.0)']")) == 1
+}
+
+// Stands in for the speaker. As in a browser, a tone that comes before it's woken is lost.
+pub shared type Ear { pub is_awake: Bool = false, pub pitches: List<F64> = [] }
+
+pub Ear is Speaker {
+  fn wake(edit self) { @is_awake = true }
+
+  fn play(edit self, tone: Tone) {
+    if @is_awake { @pitches.push(tone.from) }
+  }
 }

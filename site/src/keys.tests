@@ -1,8 +1,8 @@
 import test_tabs { css, wait }
 
-import ./helpers { at, game_after, has_peg, open_game, pull_for, sample_game }
-import ./shot { Lane }
+import ./helpers { Ear, at, game_after, has_peg, open_game, pull_for, sample_game }
 import ./side { Side }
+import ./speaker { Speaker }
 
 with test_tabs
 
@@ -57,11 +57,14 @@ test "the keys can send a peg through a narrow gap" {
   expect has_peg(tab, :red, 20, 10)
 }
 
-test "the keys can bring the peg to within a unit of any place on the rail" (y: Lane, side: Side) {
+test "the keys can bring the peg to within a unit of any place on the rail" with Speaker = Ear {} {
+  set_time_limit(120s)
+  side = each(Side.all)
+  (key, sign) = each(("w", -1), ("s", 1))
   tab = open_game(sample_game(if side == :red { 0 } else { 1 }))
-  key = if y < 0 { "w" } else { "s" }
-  for _ in 0..y.abs() / 20 { tab.press(key) }
-  for _ in 0..y.abs() % 20 / 2 { tab.press("shift+{key}") }
-  expect tab.attribute(css(".launcher.{side.name}"), "transform")
-    == "translate({-506 * side.forward}.0,{y / 2 * 2}.0)"
+  for distance in 2..=320 by 2 {
+    tab.press("shift+{key}")
+    expect tab.attribute(css(".launcher.{side.name}"), "transform")
+      == "translate({-506 * side.forward}.0,{distance * sign}.0)"
+  }
 }

@@ -1,17 +1,6 @@
 import test_tabs { css, wait }
 
-import ./helpers { exposed_corner, game_after, open_game, sample_game, slide_to }
-
-// As in a browser, a tone that comes before it's woken is lost.
-shared type Ear { is_awake: Bool = false, pitches: List<F64> = [] }
-
-Ear is Speaker {
-  fn wake(edit self) { @is_awake = true }
-
-  fn play(edit self, tone: Tone) {
-    if @is_awake { @pitches.push(tone.from) }
-  }
-}
+import ./helpers { Ear, exposed_corner, game_after, open_game, sample_game, slide_to }
 
 with test_tabs, Speaker = Ear {}
 
