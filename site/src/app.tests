@@ -48,17 +48,6 @@ test "the coach steps aside once a shot is lined up" {
   expect not tab.is_visible("Pull back")
 }
 
-test "at the end, nothing overlaps the table or runs off the screen" {
-  (width, height) = each((320, 568), (390, 760), (844, 360), (820, 1100), (1280, 800))
-  tab = open_game(sample_game(10))
-  tab.resize(width, height)
-  table_box = tab.bounding_box(css("#table"))
-  for box in tab.bounding_boxes(css("h1, button, .player, footer p")) {
-    expect not box.overlaps(table_box)
-    expect 0.0 <= box.x <= F64(width) - box.width and 0.0 <= box.y <= F64(height) - box.height
-  }
-}
-
 // It has the longest name, and once the pegs are down, the widest scores.
 fn open_crowded_match(shots: Size) -> BrowserTab {
   tokens = sample_tokens.map(token => Token { ..token, value: -9 })
@@ -89,6 +78,30 @@ test "on a narrow phone, the scores stay in their boxes" {
   tab = open_crowded_match(10)
   tab.resize(320, 568)
   expect not tab.overflows_horizontally(css(".player"))
+}
+
+// These take in phones with the browser's bars showing, and each side of each change of layout.
+const windows = [
+  (320, 568), (360, 640), (383, 660), (384, 660), (390, 760), (479, 800), (480, 800), (500, 500),
+  (568, 280), (568, 320), (667, 331), (844, 300), (844, 360), (640, 383), (640, 384), (700, 511),
+  (700, 512), (820, 1100), (991, 700), (992, 700), (1280, 800),
+]
+
+test "nothing overlaps anything else or runs off the screen, in any window" {
+  set_time_limit(120s)
+  tab = open_crowded_match(each(0, 6, 10))
+  for (width, height) in windows {
+    tab.resize(width, height)
+    expect (width, height, tab.overflows_horizontally(css(".player"))) == (width, height, false)
+    for scores in [".player", ".who b, .hand, .wins, .score"] {
+      boxes = tab.bounding_boxes(css("h1, button, small, #table, footer p, {scores}"))
+      for i, box in boxes {
+        expect (width, height, boxes[..i].filter(other => box.overlaps(other)))
+          == (width, height, [])
+        expect 0.0 <= box.x <= F64(width) - box.width and 0.0 <= box.y <= F64(height) - box.height
+      }
+    }
+  }
 }
 
 test "clicking, typing and reloading at random doesn't break it" {
