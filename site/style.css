@@ -82,6 +82,12 @@ button:not(.primary):hover { background: #ffffff33 }
   }
 }
 
+/* With the browser's bars showing too, the title is left to screen readers. */
+@media (height < 21rem) and (orientation: landscape) {
+  .room { row-gap: 0.2rem }
+  h1 { position: absolute; width: 1px; height: 1px; overflow: hidden; clip-path: inset(50%) }
+}
+
 @media (prefers-reduced-motion: reduce) {
   .room * { animation-duration: 0.01ms !important; animation-iteration-count: 1 !important }
 }

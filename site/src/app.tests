@@ -83,7 +83,7 @@ test "on a narrow phone, the scores stay in their boxes" {
 // These take in phones with the browser's bars showing, and each side of each change of layout.
 const windows = [
   (320, 568), (360, 640), (383, 660), (384, 660), (390, 760), (479, 800), (480, 800), (500, 500),
-  (568, 280), (568, 320), (667, 331), (844, 300), (844, 360), (640, 383), (640, 384), (700, 511),
+  (568, 280), (568, 320), (667, 331), (844, 300), (844, 335), (844, 336), (844, 360), (700, 511),
   (700, 512), (820, 1100), (991, 700), (992, 700), (1280, 800),
 ]
 

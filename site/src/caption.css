@@ -12,3 +12,9 @@ footer {
 p { display: grid; margin: 0; line-height: 1.25; text-align: center; text-wrap: balance }
 strong { color: var(--side-light, var(--gold)); font: 700 1.35rem / 1.25 var(--font-heading) }
 span { color: var(--faint) }
+
+@media (height < 32rem) and (orientation: landscape) {
+  footer, .row { gap: 0.25rem }
+  strong { font-size: 1.05rem }
+  span { font-size: 0.85rem }
+}

@@ -27,14 +27,15 @@ small { flex: none; width: 4.6rem; color: var(--faint); font-size: 0.75rem; line
 
 .wins {
   position: absolute;
-  bottom: -0.6rem;
+  bottom: -0.5rem;
   left: 50%;
   translate: -50%;
   padding: 0 0.5rem;
   border-radius: 1rem;
   background: var(--gold);
   color: var(--ink);
-  font: 700 0.7rem / 1rem var(--font-sans);
+  font: 700 0.7rem / 0.8rem var(--font-sans);
+  white-space: nowrap;
 }
 
 .score {
@@ -53,8 +54,19 @@ small { flex: none; width: 4.6rem; color: var(--faint); font-size: 0.75rem; line
   .score { font-size: 1.5rem }
 }
 
+@media (width < 24rem) {
+  .scoreboard { gap: 0.25rem }
+  small { width: 2.9rem }
+  .player { padding-inline: 0.4rem }
+  .who { font-size: 0.8rem }
+  .hand i { width: 9px; height: 9px }
+  .score { font-size: 1.25rem }
+}
+
 @media (height < 32rem) and (orientation: landscape) {
   .scoreboard { flex-direction: column; gap: 0.15rem }
   small, .player { width: 100% }
-  .wins { bottom: auto }
+  .player { padding: 0.2rem 0.55rem }
+  .wins { position: static; translate: none; padding-inline: 0.35rem }
+  .score { font-size: 1.4rem }
 }
