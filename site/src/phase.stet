@@ -42,6 +42,9 @@ pub fn Phase.score(self, game: Game, side: Side) -> Int {
   spec order = bands.count_order(game.tokens)
   claim if self is :aiming | :finished { result == bands.score(side, game.tokens) }
 
+  // During a slide, it's what the bands of that moment would score.
+  claim if self is :sliding(_, _) { result == @bands(game).score(side, game.tokens) }
+
   // The count starts from nothing, adds one token at each step, and ends on the game's score.
   claim if self is :snapping(_) { result == 0 }
   claim if self is :counting(done) {
@@ -57,8 +60,12 @@ pub fn Phase.score(self, game: Game, side: Side) -> Int {
 
 // The receipt that's on show.
 pub fn Phase.tally(self, game: Game, side: Side) -> Tally {
+  spec bands = game.bands()
   claim result.prizes + result.penalties == result.total == @score(game, side)
-  claim if self is :finished { result == game.bands().tally(side, game.tokens) }
+  claim if self is :finished { result == bands.tally(side, game.tokens) }
+  claim if self is :counting(done) {
+    result == bands.tally(side, bands.count_order(game.tokens)[..done])
+  }
 
   @bands(game).tally(side, @counted(game))
 }
