@@ -72,6 +72,7 @@ pub fn Game.shoot(edit self, shot: Shot) -> Slide? {
 
   // Each peg stays where the slide leaves it, and is lost only if it's seen to fall.
   claim if result is some(slide) { are_seen_at(@pegs, slide.bodies_at(1.0)) }
+  claim if result is some(slide) { @with_pegs_at(slide.bodies_at(1.0)) == self }
   claim if result is some(slide) {
     every body in slide.bodies_at(1.0) { (@pegs[body.id] is none) == body.is_lost }
   }

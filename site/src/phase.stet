@@ -117,6 +117,5 @@ pub fn bands_agree_when_the_pegs_stop(take game: Game, shot: Shot) -> Bool {
   claim result
 
   slide = game.shoot(shot) else return true
-  prove game.with_pegs_at(slide.bodies_at(1.0)) == game
   Phase.sliding(slide, 1.0).bands(game) == game.bands()
 }
