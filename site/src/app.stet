@@ -5,12 +5,13 @@ import ./caption { Caption }
 import ./help { Help }
 import ./keys
 import ./scoreboard { Scoreboard }
+import ./seeds { RandomSeeds, Seeds }
 import ./setup { Setup }
 import ./sound
 import ./speaker { Speaker, WebAudio }
 import ./tabletop { Tabletop }
 
-with Speaker = WebAudio {}
+with Seeds = RandomSeeds {}, Speaker = WebAudio {}
 
 type Topic = setup | help
 

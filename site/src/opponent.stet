@@ -2,6 +2,7 @@
 import ./computer { choose_shot }
 import ./motion { animate, ease_out }
 import ./play
+import ./seeds { Seeds }
 import ./shot { Lane, Shot, nearest_lane }
 
 pub var lane: Lane = 0
@@ -16,7 +17,7 @@ task take_turn {
   @shot = none
   await sleep(300ms)
 
-  chosen = choose_shot(play.game, side, level, play.series.surface, play.new_seed())
+  chosen = choose_shot(play.game, side, level, play.series.surface, Seeds.next())
   await animate(0.5, time => { @lane = nearest_lane(F64(chosen.lane) * ease_out(time)) })
   await animate(0.7, time => {
     @shot = Shot.nearest(chosen.lane, chosen.travel() * ease_out(time))

@@ -1,6 +1,12 @@
+import json
+import random
 import test_tabs { becomes_true, css, open_tab, wait }
 
-import ./helpers { pull_for }
+import ./computer { Level }
+import ./helpers { lively_game, open_series, pull_for }
+import ./series { Series }
+import ./side { Side }
+import ./surface { Surface }
 
 with test_tabs
 
@@ -52,4 +58,25 @@ test "the shark takes its shot" {
   for key in ["right", "space"] { tab.press(key) }
   wait(7s)
   expect tab.count(css(".spent")) == 2 and tab.is_visible("Your shot")
+}
+
+const fixed_seed = 7
+
+type FixedSeeds {}
+
+FixedSeeds is Seeds {
+  fn next(self) -> Int { fixed_seed }
+}
+
+test "the computer plays at the match's level, and its peg drifts as a person's does"
+    with Seeds = FixedSeeds {} {
+  (level, surface) = (each(Level.all), each(Surface.all))
+  var game = lively_game(3, 4)
+  expect game.turn() == Side.blue
+  tab = open_series(Series { game, computer: level, surface })
+  expect becomes_true(10s, () => tab.is_visible("Your shot"))
+
+  var rng = random.new(fixed_seed)
+  _ = game.shoot(surface.disturb(choose_shot(game, :blue, level, surface, fixed_seed), edit rng))
+  expect tab.stored(:session, "series") == json.encode(Series { game, computer: level, surface })
 }

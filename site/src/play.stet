@@ -8,6 +8,7 @@ import ./layout { print_tokens }
 import ./motion { animate, ease_out }
 import ./phase { Phase }
 import ./scoring { Token }
+import ./seeds { Seeds }
 import ./series { Series }
 import ./shot { Shot }
 import ./side { Side }
@@ -58,9 +59,7 @@ task save {
   @saved.set(@series)
 }
 
-pub fn new_table() -> List<Token> { print_tokens(new_seed()) }
-
-pub fn new_seed() -> Int { Random.below(1_000_000_000) }
+pub fn new_table() -> List<Token> { print_tokens(Seeds.next()) }
 
 fn new_series(computer: Level?, surface: Surface) -> Series {
   Series { game: Game(new_table(), :red), computer, surface }
@@ -82,7 +81,7 @@ pub fn next_game(tokens: List<Token>) {
 pub action shoot(aimed: Shot) {
   skip if running
 
-  var rng = random.new(new_seed())
+  var rng = random.new(Seeds.next())
   shot = @series.surface.disturb(aimed, edit rng)
   slide = @series.game.shoot(shot) else return
   await show_slide(slide, seconds: 0.9 + shot.power())

@@ -31,6 +31,17 @@ test "a save that can't be read gives a new game" {
   expect tab.count(css(".token")) == 24
 }
 
+test "a save with an eleventh peg, a place off the board or too high a value gives a new game" {
+  (right, wrong) =
+    each((`"pegs":[`, `"pegs":[null,`), (`"x":-300`, `"x":-451`), (`"value":9`, `"value":10`))
+
+  text = json.encode(Series { game: sample_game(10), surface: :worn })
+  tab = open_blank_tab()
+  tab.store(:session, "series", text.replace(right, wrong))
+  tab.visit("/")
+  expect tab.count(css(".token")) == 24 and tab.count(css(".peg")) == 0
+}
+
 test "after the last shot, the bands snap around the outermost pegs" {
   tab = open_game(sample_game(9))
   expect tab.is_visible("This is the last shot. Then the bands snap.")

@@ -1,6 +1,8 @@
+import json
 import test_tabs { css, open_tab, wait }
 
-import ./helpers { has_peg, open_game, pull_for, sample_game, slide_to }
+import ./helpers { has_peg, open_game, open_series, pull_for, sample_game, slide_to }
+import ./series { Series }
 
 with test_tabs
 
@@ -35,4 +37,18 @@ test "a new match cuts short the slide, the snap or the count" {
   tab.click("Start match")
   wait(10s)
   expect tab.is_visible("Red’s shot") and tab.count(css(".peg, .band, .receipt, .wins")) == 0
+}
+
+test "a new match has the chosen computer and table, and none of the last one's wins" {
+  (level, surface) = (each(Level.all), each(Surface.all))
+  tab = open_series(Series { game: sample_game(10), surface: :worn, earlier_winners: [:blue] })
+  expect tab.texts(css(".wins")) == ["1 win", "1 win"]
+  tab.click("New match")
+  tab.click(css("#{level.name}"))
+  tab.click(css("#{surface.name}"))
+  tab.click("Start match")
+
+  saved = json.decode<Series>(tab.stored(:session, "series") else panic("nothing was saved"))
+  expect saved.computer == level and saved.surface == surface
+  expect tab.count(css(".wins")) == 0
 }
