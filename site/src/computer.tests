@@ -12,15 +12,12 @@ fn play_out(red: Level, blue: Level, seed: Int) -> Game {
   game
 }
 
-fn wins_in_thirty(level: Level, rival: Level) -> Int {
-  games = List.filled_by(30, seed => play_out(level, rival, seed))
-  games.count(game => game.bands().leader(game.tokens) == Side.red)
-}
-
+// The shark wins about 57% of its games against the regular, so a few dozen would turn on luck.
 test "each level wins most of its games against the one below" {
-  set_time_limit(120s)
-  expect wins_in_thirty(:regular, :rookie) > 15
-  expect wins_in_thirty(:shark, :regular) > 15
+  set_time_limit(300s)
+  (level, rival, count) = each((Level.regular, Level.rookie, 60), (Level.shark, Level.regular, 300))
+  games = List.filled_by(count, seed => play_out(level, rival, seed))
+  expect games.count(game => game.bands().leader(game.tokens) == Side.red) > count / 2
 }
 
 // Reaching round the +7 is worth 7 points, so it should find at least that.
