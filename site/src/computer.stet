@@ -69,7 +69,8 @@ fn Position.lead_after(self, shot: Shot) -> Int {
 fn outlook(game: Game, side: Side, plans: [Plan]) -> Int {
   pegs = game.survivors(side)
   now = enclosed_value(game, pegs, [])
-  hoped = plans.map(plan => enclosed_value(game, pegs, plan)).max() else now
+  hoped =
+    plans.map(plan => enclosed_value(game, pegs, plan)).max() else panic("every level makes a plan")
   now + 3 * hoped
 }
 

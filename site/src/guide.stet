@@ -13,7 +13,7 @@ pub view Guide(game: Game, side: Side, shot: Shot, surface: Surface) {
   live interruption = @slide.legs.first_where(leg => leg.incident is not :launch)
   live progress = @interruption?.start else 1.0
 
-  shooter = @slide.bodies_at(@progress).last() else return
+  shooter = @slide.bodies_at(@progress).last() else panic("a slide shows its new peg")
 
   <g class="guide {side.name}">
     <Beam

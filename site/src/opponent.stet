@@ -11,8 +11,8 @@ pub var shot: Shot? = none
 task take_turn {
   run while play.is_computers_shot
 
-  side = play.shooter else return
-  level = play.series.computer else return
+  side = play.shooter else panic("the computer is to shoot")
+  level = play.series.computer else panic("the match has a computer")
   @lane = 0
   @shot = none
   await sleep(300ms)

@@ -83,7 +83,7 @@ pub action shoot(aimed: Shot) {
 
   var rng = random.new(Seeds.next())
   shot = @series.surface.disturb(aimed, edit rng)
-  slide = @series.game.shoot(shot) else return
+  slide = @series.game.shoot(shot) else panic("nobody aims after the last shot")
   await show_slide(slide, seconds: 0.9 + shot.power())
   if @game.turn() is not none {
     @phase = :aiming
