@@ -4,6 +4,7 @@ import ./computer { Level }
 import ./helpers { game_after, open_game, open_series, sample_game, sample_tokens, ten_places }
 import ./scoring { Token }
 import ./series { Series }
+import ./side { Side }
 import ./side
 
 with test_tabs
@@ -51,33 +52,12 @@ test "the coach steps aside once a shot is lined up" {
 // It has the longest name, and once the pegs are down, the widest scores.
 fn open_crowded_match(shots: Size) -> BrowserTab {
   tokens = sample_tokens.map(token => Token { ..token, value: -9 })
-  tab = open_series(Series {
+  open_series(Series {
     game: game_after(ten_places[..shots], tokens),
     computer: Level.regular,
     surface: :worn,
-    earlier_winners: List.filled_by(24, i => side.Side.all[i % 2]),
+    earlier_winners: List.filled_by(24, i => Side.all[i % 2]),
   })
-
-  tab.set_reduced_motion(true)
-  tab
-}
-
-test "on a phone that's on its side, New match doesn't cover Same table again" {
-  tab = open_crowded_match(10)
-  tab.resize(667, 331)
-  expect not tab.bounding_box("New match").overlaps(tab.bounding_box("Same table again"))
-}
-
-test "on a phone that's on its side, the wins don't cover a score's minus sign" {
-  tab = open_crowded_match(10)
-  tab.resize(844, 360)
-  expect not tab.bounding_box(css(".red .wins")).overlaps(tab.bounding_box(css(".red .score")))
-}
-
-test "on a narrow phone, the scores stay in their boxes" {
-  tab = open_crowded_match(10)
-  tab.resize(320, 568)
-  expect not tab.overflows_horizontally(css(".player"))
 }
 
 // These take in phones with the browser's bars showing, and each side of each change of layout.
