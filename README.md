@@ -12,6 +12,16 @@ tried only in Chromium. Running it needs Node 22.15 or later, and its tests need
     stet prove          # proves the claims
     stet release        # writes the site to site/dist
 
+## Questions for the owner
+
+- **Should a match outlast its tab?** Closing the tab loses the game and the wins, with no warning.
+  Keeping them in the browser would mend that, but all its tabs would then share one match.
+- **Should the first game's last shot go by lot?** Between equal computers, whoever shoots last wins
+  about 60% of the decided games. Red opens every match, so in solo play the computer has that edge
+  in the first game.
+- **Is a center that's exactly on a band inside it?** Here it isn't. So it scores nothing for that
+  band, and scores in full for a rival's band that surrounds it.
+
 ## Playing
 
 Press anywhere along your rail, **pull back and let go**. A pull that starts out on the paper aims
@@ -54,15 +64,16 @@ Finding a band is proved to end without a panic. The other proofs are about call
   tenth. Each new peg is its shooter's, and a lost peg never comes back.
 - **A shot** (game.stet, slide.stet) leaves each peg at the point nearest to where its slide ends,
   and loses just those that the slide shows as fallen. A peg that's in none of the slide's knocks
-  never stirs, and is neither moved nor lost. That a knock is between pegs that really touch is only
-  tested.
+  never stirs, and is neither moved nor lost. That the new peg sets off from its shooter's rail as it
+  was sent, and that a knock is between pegs that really touch, are only tested.
 - **During a slide** (phase.stet), each band goes around just those of its pegs that are on the
-  board at that moment. At the slide's end, the bands are the very ones that are then scored.
+  board at that moment, and the score is what those bands would get. At the slide's end, they're the
+  very ones that are then scored.
 - **The final count** (scoring.stet, phase.stet) lists each token that's inside exactly one band,
   once, and no other. The score at each step is that of the tokens so far, so it starts at 0 and
-  ends on the game's score. A receipt's prizes and penalties add up to its total, which is the score
-  at that step. There's a winner only once the count is over, and it's the higher score. That the
-  page takes every step, in order, is only tested.
+  ends on the game's score. A receipt has the prizes and the penalties among those tokens, and they
+  add up to that score. There's a winner only once the count is over, and it's the higher score.
+  That the page takes every step, in order, is only tested.
 - **The match** (series.stet) goes on to its next game only when this one is over, and the other
   player then starts. A decided game adds one win to its winner, and a draw adds none. Earlier wins,
   the opponent and the surface are kept.
@@ -74,7 +85,8 @@ Finding a band is proved to end without a panic. The other proofs are about call
 - The physics. In generated games, pegs change course only when they touch, never pass through each
   other, and fall just when they're off the paper. A peg that meets nothing stops where it was sent,
   and every slide ends. How hard pegs rebound is checked on a few examples.
-- That a worn table's drift is up to 9%, that tokens keep apart, and how well the computer plays.
+- That a worn table's drift is up to 9%, for the computer too, and that tokens keep apart.
+- That the computer plays at the chosen level, and that each level beats the one below.
 - That the page's phase belongs to its game: the slide on show is of the latest shot, and nothing
   snaps before the tenth. A `tested claim` in play.stet checks that as the page tests run.
 - That a slide is shown to its very end, and that the scoreboard adds a finished game's win to the
@@ -82,12 +94,12 @@ Finding a band is proved to end without a panic. The other proofs are about call
 - All that the page draws and says, since no proof reaches a view. The final scores, receipts and
   verdict are read back on twenty generated games and compared with a separate model, and four more
   games are followed through each step of the count.
-- The page's handling of the mouse, touch, keys, reloads and small screens.
-
-No test listens to the sounds.
-
-A saved match is checked as it's read, for places on the board, tokens' values and at most ten pegs.
-One that fails gives a new match.
+- The page's handling of the mouse, touch, keys and reloads, and that nothing overlaps in windows as
+  small as 320 by 568 and 568 by 280.
+- That a launch, a knock and a fall are sent to the speaker, and nothing is while it's muted. No test
+  listens to the snap, the count or the browser's own audio.
+- That a saved match is checked as it's read, for places on the board, tokens' values and at most ten
+  pegs. One that fails gives a new match.
 
 ## The code
 
@@ -99,6 +111,7 @@ It's all in site/src.
 | Their longer proofs | band_proofs, slide_proofs |
 | Other plain functions | vector, shot, surface, pull, layout, computer, snap, frame, paths, words |
 | State and timing | play, controls, keys, opponent, motion, sound |
+| Ports, which tests replace | seeds, speaker |
 | Views | app, scoreboard, caption, setup, help, and tabletop with the drawings that it imports |
 
 The page uses Stet's look, icons, dialog, tooltips and shortcuts. It leaves out the shortcuts' help
