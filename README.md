@@ -12,25 +12,20 @@ tried only in Chromium. Running it needs Node 22.15 or later, and its tests need
     stet prove          # proves the claims
     stet release        # writes the site to site/dist
 
-## Questions for the owner
-
-- **Should a match outlast its tab?** Closing the tab loses the game and the wins, with no warning.
-  Keeping them in the browser would mend that, but all its tabs would then share one match.
-- **Should the first game's last shot go by lot?** Between equal computers, whoever shoots last wins
-  about 60% of the decided games. Red opens every match, so in solo play the computer has that edge
-  in the first game.
-- **Is a center that's exactly on a band inside it?** Here it isn't. So it scores nothing for that
-  band, and scores in full for a rival's band that surrounds it.
-
 ## Playing
 
 Press anywhere along your rail, **pull back and let go**. A pull that starts out on the paper aims
 more finely. On a keyboard, the arrows aim and W and S move along the rail, both finely with Shift.
 Space shoots and Escape cancels.
 
-**New match** offers a friend or one of three computers, and a choice of table. On a worn table a
-peg drifts by up to 9% of its distance, for the computer as for you, and on a polished one it
-doesn't. A match lasts as many games as you like, and outlasts a reload but not its tab.
+**New match** offers a friend or one of three computers, a choice of table, and a length: 2, 4 or 6
+games, or Free play, which never ends. A first visit gets 2 games. On a worn table a peg drifts by up
+to 9% of its distance, for the computer as for you, and on a polished one it doesn't. A match
+outlasts a reload, and stays with its tab.
+
+The **scorecard** opens at any time. It lists the finished games, and then each player's wins and
+total. Choose a game there to **replay** it, a shot at a time, with the buttons or the left and right
+arrows. Escape, Close replay or a reload returns to the game in play.
 
 ## The rules
 
@@ -45,6 +40,29 @@ SPEC.md leaves these open, so they were decided here:
 - A peg is lost if its center leaves the paper, or stops short of it.
 - Scores can be negative, and equal scores are a draw.
 - Each table is the same from both ends, and the players take turns to start a game.
+
+### A match
+
+- In a match with a length, each table is played twice running. Red starts its first game, and Blue
+  its second.
+- The match ends as soon as one player leads by more wins than there are games left. A drawn game is
+  used up, and gives no win.
+- If wins are level after the last game, the higher total of all the scores takes the match. If those
+  are level too, it grows by two games on a new table, as often as needed.
+- Rematch starts afresh, with the same opponent, surface and chosen length.
+- Nothing gives away a game's result, or the match's, before that game's count is over. A reload
+  ends the count.
+- While a replay is open nobody shoots, though a shot that was already taken still counts.
+- A match that was saved before matches had lengths opens as Free play. Its earlier wins are one line
+  on the scorecard, with no points, and a game whose shots weren't all kept has no replay.
+
+### What must always hold
+
+- In a match with a length, both games of a pair have the very same table, and each player starts one
+  of them.
+- A match is won exactly when, and by whom, its scorecard says. Each game counts once, and none is
+  played after that.
+- A replay shows just what happened, ends on the scorecard's scores, and never changes the match.
 
 ## What's proved
 
