@@ -11,10 +11,12 @@ import ./slide { Body, Slide, are_seen_at, centers_of, is_knocked, leaves_the_re
 pub const pegs_each = 5
 
 // `pegs` has an entry for each shot so far, in order, which is none once that peg is lost.
+// `shots` has them as they really went, drift and all, apart from any that an older page took.
 pub type Game {
   pub readonly tokens: List<Token>,
   pub readonly first: Side,
   pub readonly pegs: List<Point?>,
+  pub readonly shots: List<Shot> = [],
 }
   claim @pegs.size <= 2 * pegs_each
 
@@ -23,6 +25,7 @@ pub Game is Json
 pub fn Game.new(take tokens: List<Token>, first: Side) -> Game {
   claim result.tokens == old tokens and result.turn() == first
   claim every side: Side { result.pegs_in_hand(side) == 5 }
+  claim result.shots.is_empty()
 
   Game { tokens, first, pegs: [] }
 }
@@ -62,6 +65,8 @@ pub fn Game.shoot(edit self, shot: Shot) -> Slide? {
       and @pegs_in_hand(side.other()) == old @pegs_in_hand(side.other())
   }
 
+  claim if result is not none { @shots == old @shots + [shot] }
+
   // A lost peg never comes back.
   claim every id, peg in old @pegs {
     if peg is none { @pegs[id] is none }
@@ -84,6 +89,7 @@ pub fn Game.shoot(edit self, shot: Shot) -> Slide? {
 
   slide = Slide(@pegs, try @turn(), shot)
   @pegs = centers_of(slide.bodies_at(1.0), @pegs.size + 1)
+  @shots.push(shot)
   proof leaves_the_rest(slide.bodies_at(1.0), old @pegs, @pegs, slide.legs)
   slide
 }

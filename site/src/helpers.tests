@@ -51,6 +51,12 @@ pub fn game_after(places: [Point], tokens: List<Token> = sample_tokens) -> Game 
   game
 }
 
+// The game as a page from before replays would have saved it.
+pub fn without_its_shots(game: Game) -> Game {
+  saved = json.fill(`{"tokens": ?, "first": ?, "pegs": ?}`, game.tokens, game.first, game.pegs)
+  json.try_decode<Game>(saved) else panic("an older game can still be read")
+}
+
 // A third of these are hard shots at a peg, and the rest stop somewhere on the board, so a game of
 // them has knocks, lost pegs and bands that overlap.
 pub fn lively_shot(game: Game, edit rng: Rng) -> Shot {

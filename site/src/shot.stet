@@ -1,4 +1,6 @@
 // A shot, as its player sees it from their own end of the table.
+import json { Json }
+
 import ./point { half_length }
 import ./side { Side }
 import ./vector { Vector }
@@ -20,6 +22,7 @@ pub type Sideways = Int where -longest_reach <= it <= longest_reach
 // The peg starts at `lane` on the rail, and would travel this far if it met nothing. Lanes and
 // sideways distances count toward the player's right.
 pub data Shot { lane: Lane, forward: Forward, sideways: Sideways = 0 }
+pub Shot is Json
 
 // The allowed shot that's most like this one. The travel's x is forward, and its y is sideways.
 pub fn Shot.nearest(lane: Lane, travel: Vector) -> Shot {
