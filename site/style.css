@@ -36,15 +36,11 @@ svg text { dominant-baseline: central }
   background: radial-gradient(ellipse at 50% 50%, #33524a, var(--room) 85%);
 }
 
-h1 {
-  display: flex;
-  grid-area: title;
-  gap: 0.5rem;
-  align-items: center;
-  margin: 0;
-  font-size: 1.15rem;
-  line-height: 1.1;
-}
+.title { display: grid; grid-area: title; grid-template-columns: auto 1fr; align-content: center; align-items: center }
+.title img { grid-row: span 2; margin-right: 0.5rem }
+h1, .which-game { grid-column: 2; margin: 0; line-height: 1.1 }
+h1 { font-size: 1.15rem }
+.which-game { margin-top: 0.15rem; color: var(--gold); font-weight: 700 }
 
 .tools { display: flex; grid-area: tools; gap: 0.25rem; align-items: center; justify-content: end }
 
@@ -67,7 +63,13 @@ button:not(.primary):hover { background: #ffffff33 }
   }
 
   h1 { font-size: 0.95rem }
-  h1 img { width: 28px; height: 28px }
+  .which-game { font-size: 0.85rem }
+  .title img { width: 28px; height: 28px }
+}
+
+@media (width < 24rem) {
+  h1, .which-game { font-size: 0.75rem }
+  .title img { display: none }
 }
 
 /* A phone on its side has no height to spare, so all but the table goes in a column. */
@@ -85,7 +87,9 @@ button:not(.primary):hover { background: #ffffff33 }
 /* With the browser's bars showing too, the title is left to screen readers. */
 @media (height < 21rem) and (orientation: landscape) {
   .room { row-gap: 0.2rem }
-  h1 { position: absolute; width: 1px; height: 1px; overflow: hidden; clip-path: inset(50%) }
+  h1 { position: absolute; top: 0; width: 1px; height: 1px; overflow: hidden; clip-path: inset(50%) }
+  .title img { display: none }
+  .which-game { margin: 0; text-align: center }
 }
 
 @media (prefers-reduced-motion: reduce) {

@@ -4,12 +4,14 @@ import widgets/tooltips
 import ./caption { Caption }
 import ./help { Help }
 import ./keys
+import ./play
 import ./scoreboard { Scoreboard }
 import ./seeds { RandomSeeds, Seeds }
 import ./setup { Setup }
 import ./sound
 import ./speaker { Speaker, WebAudio }
 import ./tabletop { Tabletop }
+import ./words
 
 with Seeds = RandomSeeds {}, Speaker = WebAudio {}
 
@@ -26,7 +28,11 @@ view Page() {
       keys.press(event)
     }
   >
-    <h1><img src="/icon.svg" alt="" width="40" height="40"/>"Snap the Rubber Band"</h1>
+    <header class="title">
+      <img src="/icon.svg" alt="" width="40" height="40"/>
+      <h1>"Snap the Rubber Band"</h1>
+      <p class="which-game">{words.which_game(play.scorecard, play.series.game_number())}</p>
+    </header>
     <Scoreboard/>
     <Tools/>
     <Tabletop/>

@@ -1,9 +1,11 @@
 import test_tabs { BrowserTab, css, open_tab }
 
 import ./computer { Level }
-import ./helpers { game_after, open_game, open_series, sample_game, sample_tokens, ten_places }
+import ./helpers {
+  free_play, game_after, match_after, open_game, open_series, sample_game, sample_tokens,
+  ten_places,
+}
 import ./scoring { Token }
-import ./series { Series }
 import ./side { Side }
 import ./side
 
@@ -52,12 +54,14 @@ test "the coach steps aside once a shot is lined up" {
 // It has the longest name, and once the pegs are down, the widest scores.
 fn open_crowded_match(shots: Size) -> BrowserTab {
   tokens = sample_tokens.map(token => Token { ..token, value: -9 })
-  open_series(Series {
-    game: game_after(ten_places[..shots], tokens),
-    computer: Level.regular,
-    surface: :worn,
-    earlier_winners: List.filled_by(24, i => Side.all[i % 2]),
-  })
+  open_series(
+    free_play(
+      game_after(ten_places[..shots], tokens),
+      computer: Level.regular,
+      surface: :worn,
+      earlier_winners: List.filled_by(24, i => Side.all[i % 2]),
+    )
+  )
 }
 
 // These take in phones with the browser's bars showing, and each side of each change of layout.
@@ -67,14 +71,13 @@ const windows = [
   (700, 512), (820, 1100), (991, 700), (992, 700), (1280, 800),
 ]
 
-test "nothing overlaps anything else or runs off the screen, in any window" {
-  set_time_limit(120s)
-  tab = open_crowded_match(each(0, 6, 10))
+fn expect_all_to_fit(tab: BrowserTab) {
   for (width, height) in windows {
     tab.resize(width, height)
-    expect (width, height, tab.overflows_horizontally(css(".player"))) == (width, height, false)
+    expect (width, height, tab.overflows_horizontally(css(".player, .title, footer")))
+      == (width, height, false)
     for scores in [".player", ".who b, .hand, .wins, .score"] {
-      boxes = tab.bounding_boxes(css("h1, button, small, #table, footer p, {scores}"))
+      boxes = tab.bounding_boxes(css("h1, .which-game, button, small, #table, footer p, {scores}"))
       for i, box in boxes {
         expect (width, height, boxes[..i].filter(other => box.overlaps(other)))
           == (width, height, [])
@@ -82,6 +85,17 @@ test "nothing overlaps anything else or runs off the screen, in any window" {
       }
     }
   }
+}
+
+test "nothing overlaps anything else or runs off the screen, in any window" {
+  set_time_limit(120s)
+  expect_all_to_fit(open_crowded_match(each(0, 6, 10)))
+}
+
+test "a match that has grown, and one that's won, fit every window too" {
+  set_time_limit(120s)
+  series = match_after(:two, [(-10, -27), (-27, each(-10, -9))], computer: Level.regular)
+  expect_all_to_fit(open_series(series))
 }
 
 test "clicking, typing and reloading at random doesn't break it" {

@@ -7,14 +7,23 @@ footer {
   align-items: center;
 }
 
+.one-line { flex-wrap: nowrap }
+.one-line .row { flex: none }
 .row { justify-content: center }
 
 p { display: grid; margin: 0; line-height: 1.25; text-align: center; text-wrap: balance }
 strong { color: var(--side-light, var(--gold)); font: 700 1.35rem / 1.25 var(--font-heading) }
 span { color: var(--faint) }
 
+@media (width < 30rem) {
+  .one-line { column-gap: 1rem }
+  .one-line:has(button) strong { font-size: 1.05rem }
+  .one-line:has(button) span { font-size: 0.85rem }
+}
+
 @media (height < 32rem) and (orientation: landscape) {
   footer, .row { gap: 0.25rem }
+  .one-line { flex-wrap: wrap }
   strong { font-size: 1.05rem }
   span { font-size: 0.85rem }
 }

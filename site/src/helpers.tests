@@ -2,8 +2,10 @@ import json
 import random { Rng }
 import test_tabs { BrowserTab, css, open_blank_tab, wait }
 
+import ./computer { Level }
 import ./game { Game }
 import ./layout { print_tokens }
+import ./scorecard { Length }
 import ./scoring { Token }
 import ./point { Point, X, Y }
 import ./series { Series }
@@ -49,6 +51,45 @@ pub fn game_after(places: [Point], tokens: List<Token> = sample_tokens) -> Game 
   var game = Game(tokens, :red)
   for id, place in places { _ = game.shoot(shot_to(game.owner(id), place)) }
   game
+}
+
+// A match whose games end on these scores, with Red's first. Its latest game has had `last_shots`.
+pub fn match_after(
+  length: Length,
+  scores: [(Int, Int)],
+  last_shots: Size = 10,
+  computer: Level? = none,
+) -> Series {
+  var series = Series(table_for(scores), computer, :polished, length)
+  for i in 0..scores.size {
+    if i > 0 { expect series.next_game(table_for(scores[i - i % 2..])) }
+    for id in 0..if i == scores.size - 1 { last_shots } else { 10 } {
+      _ = series.shoot(shot_to(series.game.owner(id), quarter_place(series.game, id)))
+    }
+  }
+
+  series
+}
+
+// Each player rings a quarter of the board, at their own end. It's an upper one if Red starts.
+pub fn quarter_place(game: Game, id: Int) -> Point {
+  (x, y) = (if id / 2 % 2 == 0 { 400 } else { 100 }, 60 + 60 * (id / 2))
+  at(-x * game.owner(id).forward, -y * game.first.forward)
+}
+
+// Those quarters hold the first two games' scores, in three tokens each.
+fn table_for(scores: [(Int, Int)]) -> List<Token> {
+  var tokens = List<Token>()
+  for i, (red, blue) in scores[..min(2, scores.size)] {
+    for (end, score) in [(-1, red), (1, blue)] {
+      for j in 0..3 {
+        center = at(end * (180 + 70 * j), if i == 0 { -180 } else { 180 })
+        tokens.push(Token { center, value: (score + j).floor_div(3) })
+      }
+    }
+  }
+
+  tokens
 }
 
 // The game as a page from before replays would have saved it.
@@ -102,8 +143,26 @@ fn is_ringed(point: Point, pegs: [Point]) -> Bool {
   not spokes.is_empty() and spokes.all(a => spokes.any(b => a.0 * b.1 > a.1 * b.0))
 }
 
+// An endless match that has got to this game. Only a save can start one partway through.
+pub fn free_play(
+  game: Game,
+  computer: Level? = none,
+  surface: Surface = :polished,
+  earlier_winners: List<Side> = [],
+) -> Series {
+  saved = json.fill(
+    `{"game": ?, "computer": ?, "surface": ?, "earlier_winners": ?}`,
+    game,
+    computer,
+    surface,
+    earlier_winners,
+  )
+
+  json.try_decode<Series>(saved) else panic("a match with no length can be read")
+}
+
 pub fn open_game(game: Game, surface: Surface = :polished) -> BrowserTab {
-  open_series(Series { game, surface })
+  open_series(free_play(game, surface: surface))
 }
 
 pub fn open_series(series: Series) -> BrowserTab {

@@ -3,8 +3,7 @@ import random
 import test_tabs { becomes_true, css, open_tab, wait }
 
 import ./computer { Level }
-import ./helpers { lively_game, open_series, pull_for }
-import ./series { Series }
+import ./helpers { free_play, lively_game, open_series, pull_for }
 import ./side { Side }
 import ./surface { Surface }
 
@@ -23,7 +22,7 @@ test "the computer answers each shot to the end, and opens the next game" {
   expect becomes_true(30s, () => tab.is_visible("final score"))
   expect tab.count(css(".spent")) == 10 and tab.texts(css(".name")) == ["You", "Computer"]
 
-  tab.click("Next table")
+  tab.click("Next game")
   expect tab.is_visible("Computer’s shot")
   expect becomes_true(10s, () => tab.is_visible("Your shot"))
   expect tab.count(css(".blue .spent")) == 1
@@ -73,10 +72,11 @@ test "the computer plays at the match's level, and its peg drifts as a person's 
   (level, surface) = (each(Level.all), each(Surface.all))
   var game = lively_game(3, 4)
   expect game.turn() == Side.blue
-  tab = open_series(Series { game, computer: level, surface })
+  tab = open_series(free_play(game, computer: level, surface: surface))
   expect becomes_true(10s, () => tab.is_visible("Your shot"))
 
   var rng = random.new(fixed_seed)
   _ = game.shoot(surface.disturb(choose_shot(game, :blue, level, surface, fixed_seed), edit rng))
-  expect tab.stored(:session, "series") == json.encode(Series { game, computer: level, surface })
+  expect tab.stored(:session, "series")
+    == json.encode(free_play(game, computer: level, surface: surface))
 }

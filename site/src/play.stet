@@ -3,10 +3,10 @@ import random
 import storage
 
 import ./computer { Level }
-import ./game { Game }
 import ./layout { print_tokens }
 import ./motion { animate, ease_out }
 import ./phase { Phase }
+import ./scorecard { Length }
 import ./scoring { Token }
 import ./seeds { Seeds }
 import ./series { Series }
@@ -20,7 +20,7 @@ import ./surface { Surface }
 // Each tab has its own series, which outlasts a reload.
 live saved = storage.slot<Series?>("series", none, area: :session)
 
-pub var series = @saved.value else new_series(Level.regular, :worn)
+pub var series = @saved.value else Series(new_table(), Level.regular, :worn, :two)
 pub var phase = if @series.game.turn() is none { Phase.finished } else { Phase.aiming }
 
 pub live game = @series.game
@@ -49,9 +49,10 @@ pub live bands = @phase.bands(@game)
 pub live counted = @phase.counted(@game)
 pub live winner = @phase.winner(@game)
 
-pub fn wins(side: Side) -> Int {
-  @series.earlier_wins(side) + if @winner == side { 1 } else { 0 }
-}
+// The scorecard follows this and not the phase, so that it isn't worked out again at each frame.
+live is_counted = @phase is :finished
+pub live scorecard = @series.scorecard(@is_counted)
+pub live victory = @scorecard.victory()
 
 task save {
   restart on @series
@@ -61,20 +62,18 @@ task save {
 
 pub fn new_table() -> List<Token> { print_tokens(Seeds.next()) }
 
-fn new_series(computer: Level?, surface: Surface) -> Series {
-  Series { game: Game(new_table(), :red), computer, surface }
+pub fn start_series(computer: Level?, surface: Surface, length: Length) {
+  shoot.stop()
+  @series = Series(new_table(), computer, surface, length)
+  @phase = :aiming
 }
 
-pub fn start_series(computer: Level?, surface: Surface) {
-  shoot.stop()
-  @series = new_series(computer, surface)
-  @phase = :aiming
+pub fn rematch() {
+  start_series(@series.computer, @series.surface, @series.length)
 }
 
 pub fn next_game(tokens: List<Token>) {
-  if @phase is not :finished { return }
-  @series.next_game(tokens)
-  @phase = :aiming
+  if @is_counted and @series.next_game(tokens) { @phase = :aiming }
 }
 
 // The shot counts from the moment that it's taken, so reloading can't take it back.
@@ -83,7 +82,7 @@ pub action shoot(aimed: Shot) {
 
   var rng = random.new(Seeds.next())
   shot = @series.surface.disturb(aimed, edit rng)
-  slide = @series.game.shoot(shot) else panic("nobody aims after the last shot")
+  slide = @series.shoot(shot) else panic("nobody aims after the last shot")
   await show_slide(slide, seconds: 0.9 + shot.power())
   if @game.turn() is not none {
     @phase = :aiming

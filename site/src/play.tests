@@ -2,8 +2,8 @@ import json
 import test_tabs { css, open_blank_tab, open_tab, wait }
 
 import ./helpers {
-  at, game_after, has_peg, open_game, open_series, pull_for, sample_game, sample_tokens, slide_to,
-  ten_places,
+  at, free_play, game_after, has_peg, open_game, open_series, pull_for, sample_game, sample_tokens,
+  slide_to, ten_places,
 }
 
 with test_tabs
@@ -35,7 +35,7 @@ test "a save with an eleventh peg, a place off the board or too high a value giv
   (right, wrong) =
     each((`"pegs":[`, `"pegs":[null,`), (`"x":-300`, `"x":-451`), (`"value":9`, `"value":10`))
 
-  text = json.encode(Series { game: sample_game(10), surface: :worn })
+  text = json.encode(free_play(sample_game(10), surface: :worn))
   tab = open_blank_tab()
   tab.store(:session, "series", text.replace(right, wrong))
   tab.visit("/")
@@ -76,11 +76,9 @@ test "a game adds a win to its winner's earlier ones, and a draw adds none" {
     (List<Token>(), "3 wins", "1 win"),
   )
 
-  tab = open_series(Series {
-    game: game_after(ten_places, tokens),
-    surface: :polished,
-    earlier_winners: [:red, :blue, :red, :red],
-  })
+  tab = open_series(free_play(game_after(ten_places, tokens), earlier_winners: [
+    :red, :blue, :red, :red,
+  ]))
 
   expect tab.texts(css(".wins")) == [red, blue]
   tab.click("Next table")

@@ -21,6 +21,7 @@ pub view Scoreboard() {
 view Player(side: Side) {
   live in_hand = play.game.pegs_in_hand(side)
   live score = play.phase.score(play.game, side)
+  live wins = play.scorecard.wins(side)
 
   <div class="player {side.name}" class.up={play.shooter == side}>
     <div class="who">
@@ -29,9 +30,7 @@ view Player(side: Side) {
         for i in 0..pegs_each { <i class.spent={i >= @in_hand}></i> }
       </span>
     </div>
-    if play.wins(side) > 0 {
-      <span class="wins">{play.wins(side).with_noun("win", "wins")}</span>
-    }
+    if @wins > 0 { <span class="wins">{@wins.with_noun("win", "wins")}</span> }
     <strong class="score" key={@score}>{words.points(@score)}</strong>
   </div>
 }

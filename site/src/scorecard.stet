@@ -77,8 +77,16 @@ pub fn Scorecard.planned_games(self) -> Int? {
   }
 
   games = max(try @length.games, @outcomes.size + @outcomes.size % 2)
-  is_tied = @wins(:red) == @wins(:blue) and @total(:red) == @total(:blue)
-  if games == @outcomes.size and is_tied { games + 2 } else { games }
+  if @has_just_grown() { games + 2 } else { games }
+}
+
+// The latest game was to be the last, but left both the wins and the totals level.
+pub fn Scorecard.has_just_grown(self) -> Bool {
+  chosen = @length.games else return false
+  @outcomes.size >= chosen
+    and @outcomes.size % 2 == 0
+    and @wins(:red) == @wins(:blue)
+    and @total(:red) == @total(:blue)
 }
 
 pub type Grounds = wins | points

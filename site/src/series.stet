@@ -1,54 +1,116 @@
-// A run of games between the same two players.
+// A match: a run of games between the same two players.
 import json { Json }
 
 import ./computer { Level }
 import ./game { Game }
+import ./scorecard { Length, Outcome, Scorecard }
 import ./scoring { Token }
+import ./shot { Shot }
 import ./side { Side }
+import ./slide { Slide }
 import ./surface { Surface }
 
-// If there's a computer, it plays Blue.
-pub data Series {
-  game: Game,
-  computer: Level? = none,
-  surface: Surface,
-  earlier_winners: List<Side> = [],
+// If there's a computer, it plays Blue. A match that an older page saved has no length and no
+// `earlier_games`, and only such a match has `earlier_winners`.
+pub type Series {
+  pub readonly game: Game,
+  pub readonly computer: Level? = none,
+  pub readonly surface: Surface,
+  pub readonly length: Length = :free,
+  pub readonly earlier_games: List<Game> = [],
+  pub readonly earlier_winners: List<Side> = [],
 }
+  claim every earlier in @earlier_games { earlier.turn() is none }
+  claim @length == :free or @earlier_winners.is_empty()
+  // Each table is played twice running, and Red and then Blue start on it.
+  claim @length == :free or is_paired(@game, @earlier_games)
+  claim @length == :free
+    or every i, earlier in @earlier_games { is_paired(earlier, @earlier_games[..i]) }
+  // No game is played once the match is won.
+  claim @length == :free
+    or every played in 0..=@earlier_games.size { is_open(@length, @earlier_games[..played]) }
 
 pub Series is Json
 
-// The last shot is an advantage, so the players take turns to have it.
-pub fn Series.next_game(edit self, take tokens: List<Token>) {
-  claim if old @game.turn() is not none {
-    identical(self, old self)
+fn is_paired(game: Game, before: [Game]) -> Bool {
+  if before.size % 2 == 0 { return game.first == :red }
+  game.first == :blue and game.tokens == before[before.size - 1].tokens
+}
+
+fn is_open(length: Length, games: [Game]) -> Bool {
+  Scorecard { length, outcomes: games.map(Outcome.of) }.victory() is none
+}
+
+pub fn Series.new(
+  take tokens: List<Token>,
+  computer: Level?,
+  surface: Surface,
+  length: Length,
+) -> Series {
+  claim result.computer == computer and result.surface == surface and result.length == length
+  claim result.game == Game(old tokens, :red)
+  claim result.earlier_games.is_empty() and result.earlier_winners.is_empty()
+
+  Series { game: Game(tokens, :red), computer, surface, length }
+}
+
+pub fn Series.shoot(edit self, shot: Shot) -> Slide? {
+  claim identical(self, Series { ..old self, game: @game })
+  claim if old @game.turn() is none { result is none and identical(self, old self) }
+
+  @game.shoot(shot)
+}
+
+// The last shot is an advantage, so the players take turns to have it. The second game of a pair
+// keeps its table, and any other is played on `tokens`.
+pub fn Series.next_game(edit self, take tokens: List<Token>) -> Bool {
+  spec card = old @scorecard(is_counted: true)
+  spec keeps_table = old @length != :free and old @earlier_games.size % 2 == 0
+  claim result == (old @game.turn() is none and card.victory() is none)
+  claim if result {
+    @game.first != old @game.first
+      and @game.pegs.is_empty()
+      and @game.shots.is_empty()
+      and @game.tokens == if keeps_table { old @game.tokens } else { old tokens }
   } else {
-    @game.first != old @game.first and @game.pegs.is_empty() and @game.tokens == old tokens
+    identical(self, old self)
   }
 
-  claim @computer == old @computer and @surface == old @surface
-  claim @earlier_winners.starts_with(old @earlier_winners)
+  claim @computer == old @computer and @surface == old @surface and @length == old @length
 
-  // A decided game adds one to its winner, and a draw adds none.
-  claim every side: Side {
-    @earlier_wins(side) == old @earlier_wins(side) + if has_won(old @game, side) { 1 } else { 0 }
+  // The game that's over is kept as it was, and counts neither twice nor not at all.
+  claim if result { @earlier_games == old @earlier_games + [old @game] }
+  claim every is_counted: Bool { not result or @scorecard(is_counted) == card }
+
+  if @game.turn() is not none or @scorecard(is_counted: true).victory() is not none { return false }
+  is_half_played = @length != :free and @earlier_games.size % 2 == 0
+  next = Game(if is_half_played { @game.tokens } else { tokens }, @game.first.other())
+  @earlier_games.push(replace(edit @game, next))
+  true
+}
+
+// This has the game on the table only once it's over, and its count is too.
+pub fn Series.finished_games(self, is_counted: Bool) -> List<Game> {
+  if is_counted and @game.turn() is none { @earlier_games + [@game] } else { @earlier_games }
+}
+
+pub fn Series.scorecard(self, is_counted: Bool) -> Scorecard {
+  spec earlier = @earlier_games.map(Outcome.of)
+  claim result.length == @length and result.earlier_winners == @earlier_winners
+  claim result.outcomes
+    == if is_counted and @game.turn() is none { earlier + [Outcome.of(@game)] } else { earlier }
+
+  // The match has no winner before its deciding game has been counted.
+  claim if result.victory() is not none { is_counted and @game.turn() is none }
+
+  Scorecard {
+    length: @length,
+    earlier_winners: @earlier_winners,
+    outcomes: @finished_games(is_counted).map(Outcome.of),
   }
-
-  if @game.turn() is not none { return }
-  if @game.bands().leader(@game.tokens) is some(winner) { @earlier_winners.push(winner) }
-  @game = Game(tokens, @game.first.other())
 }
 
-// The game is over, and this side has the higher score.
-pub spec fn has_won(game: Game, side: Side) -> Bool {
-  game.turn() is none
-    and game.bands().score(side, game.tokens) > game.bands().score(side.other(), game.tokens)
-}
-
-// This leaves out the game that's on the table.
-pub fn Series.earlier_wins(self, side: Side) -> Int {
-  claim result == @earlier_winners.count_of(side)
-
-  @earlier_winners.count(winner => winner == side)
-}
+// It counts from 1.
+pub fn Series.game_number(self) -> Int { @earlier_games.size + 1 }
 
 pub fn Series.is_computer(self, side: Side) -> Bool { @computer is not none and side == :blue }

@@ -1,4 +1,5 @@
 fieldset { display: grid; grid-template-columns: repeat(auto-fit, minmax(13rem, 1fr)); gap: 0.5rem }
+.lengths { grid-template-columns: repeat(4, 1fr) }
 
 label {
   display: flex;
@@ -15,3 +16,7 @@ label {
 label:has(:checked) { border-color: var(--gold); background: #f5c04a1a }
 span { display: grid; flex: 1 }
 small { color: var(--faint) }
+
+@media (width < 38rem) {
+  .lengths { grid-template-columns: 1fr 1fr }
+}

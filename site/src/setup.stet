@@ -3,6 +3,7 @@ import widgets/dialog
 
 import ./computer { Level }
 import ./play
+import ./scorecard { Length }
 import ./surface { Surface }
 
 table level_hint(level: Level) -> Str {
@@ -19,9 +20,10 @@ table surface_hint(surface: Surface) -> Str {
 pub view Setup(on.close) {
   var computer = play.series.computer
   var surface = play.series.surface
+  var length = play.series.length
 
   fn start() {
-    play.start_series(@computer, @surface)
+    play.start_series(@computer, @surface, @length)
     on.close()
   }
 
@@ -65,6 +67,20 @@ pub view Setup(on.close) {
           </Choice>
         }
       </fieldset>
+      <fieldset class="lengths">
+        <legend>"Length"</legend>
+        for choice in Length.all {
+          <Choice title={choice.title}>
+            <input
+              type="radio"
+              name="length"
+              id={choice.name}
+              checked={@length == choice}
+              on.change={@length = choice}
+            />
+          </Choice>
+        }
+      </fieldset>
       <footer>
         <button type="button" on.click={on.close()}>"Keep playing"</button>
         <button class="primary">"Start match"</button>
@@ -73,9 +89,12 @@ pub view Setup(on.close) {
   </dialog.Dialog>
 }
 
-view Choice(title: Str, hint: Str, children: view()) {
+view Choice(title: Str, hint: Str = "", children: view()) {
   <label>
     children()
-    <span><b>{title}</b><small>{hint}</small></span>
+    <span>
+      <b>{title}</b>
+      if not hint.is_empty() { <small>{hint}</small> }
+    </span>
   </label>
 }

@@ -1,7 +1,7 @@
 import json
 import test_tabs { css, open_tab, wait }
 
-import ./helpers { has_peg, open_game, open_series, pull_for, sample_game, slide_to }
+import ./helpers { free_play, has_peg, open_game, open_series, pull_for, sample_game, slide_to }
 import ./series { Series }
 
 with test_tabs
@@ -41,7 +41,7 @@ test "a new match cuts short the slide, the snap or the count" {
 
 test "a new match has the chosen computer and table, and none of the last one's wins" {
   (level, surface) = (each(Level.all), each(Surface.all))
-  tab = open_series(Series { game: sample_game(10), surface: :worn, earlier_winners: [:blue] })
+  tab = open_series(free_play(sample_game(10), surface: :worn, earlier_winners: [:blue]))
   expect tab.texts(css(".wins")) == ["1 win", "1 win"]
   tab.click("New match")
   tab.click(css("#{level.name}"))
@@ -51,4 +51,22 @@ test "a new match has the chosen computer and table, and none of the last one's 
   saved = json.decode<Series>(tab.stored(:session, "series") else panic("nothing was saved"))
   expect saved.computer == level and saved.surface == surface
   expect tab.count(css(".wins")) == 0
+}
+
+test "a new match has the chosen length, even after a reload" {
+  (id, shown) = each(
+    ("two", "Game 1 of 2"),
+    ("four", "Game 1 of 4"),
+    ("six", "Game 1 of 6"),
+    ("free", "Free play, game 1"),
+  )
+
+  tab = open_tab("/")
+  tab.click("New match")
+  tab.click(css("#{id}"))
+  tab.click("Start match")
+  tab.reload()
+  expect tab.texts(css(".which-game")) == [shown]
+  tab.click("New match")
+  expect tab.is_checked(css("#{id}"))
 }

@@ -1,5 +1,6 @@
 // What the page says.
 import ./game { Game, pegs_each }
+import ./scorecard { Scorecard, Victory }
 import ./series { Series }
 import ./side { Side }
 
@@ -24,8 +25,27 @@ pub fn whose_shot(series: Series, side: Side) -> Text {
 }
 
 pub fn victory(series: Series, side: Side, margin: Int) -> Text {
+  "{wins(series, side)} by {margin}"
+}
+
+pub fn match_won(series: Series, won: Victory) -> Text { "{wins(series, won.winner)} the match" }
+
+fn wins(series: Series, side: Side) -> Text {
   verb = if is_solo_player(series, side) { "win" } else { "wins" }
-  "{name(series, side)} {verb} by {margin}"
+  "{name(series, side)} {verb}"
+}
+
+pub fn grounds(card: Scorecard, won: Victory) -> Text {
+  (winner, loser) = (won.winner, won.winner.other())
+  match won.grounds {
+    :wins => "On wins, {card.wins(winner)} to {card.wins(loser)}"
+    :points => "On points, {points(card.total(winner))} to {points(card.total(loser))}"
+  }
+}
+
+pub fn which_game(card: Scorecard, number: Int) -> Text {
+  games = card.planned_games() else return "Free play, game {number}"
+  "Game {number} of {games}"
 }
 
 fn is_solo_player(series: Series, side: Side) -> Bool { series.is_computer(side.other()) }

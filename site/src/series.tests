@@ -1,0 +1,43 @@
+import json
+
+import ./helpers { match_after, sample_tokens }
+import ./layout { print_tokens }
+
+test "each table is played twice, Red and then Blue start on it, and a tie brings more" {
+  var series = Series(print_tokens(0), none, :worn, each(Length.two, Length.four, Length.six))
+  for i in 0..10 {
+    expect series.game == Game(print_tokens(i - i % 2), if i % 2 == 0 { :red } else { :blue })
+    for _ in 0..10 {
+      expect not series.next_game([])
+      _ = series.shoot(Shot { lane: 0, forward: 1200 })
+    }
+
+    expect series.next_game(print_tokens(i + 1))
+  }
+
+  expect series.scorecard(is_counted: true).outcomes.size == 10
+}
+
+test "nothing is played once the match is won" {
+  won = match_after(:four, [(5, 1), (5, 1), (4, 4)])
+  var series = copy won
+  expect not series.next_game(sample_tokens)
+    and series.shoot(Shot { lane: 0, forward: 500 }) is none
+  expect series == won
+}
+
+test "a game is on the scorecard once, from the end of its count" {
+  var series = match_after(:four, [(12, 5), (3, 8)])
+  both = [Outcome { first: :red, red: 12, blue: 5 }, Outcome { first: :blue, red: 3, blue: 8 }]
+  expect series.scorecard(is_counted: false).outcomes == both[..1]
+  expect series.scorecard(is_counted: true).outcomes == both
+  expect series.next_game(sample_tokens)
+  expect series.scorecard(is_counted: each(false, true)).outcomes == both
+}
+
+test "a saved match is refused if it breaks the pairing, or goes on after it was won" {
+  saved = json.encode(match_after(:four, [(5, 1), (5, 1), (4, 4)]))
+  expect json.try_decode<Series>(saved) is not none
+  (right, wrong) = each((`"length":"four"`, `"length":"two"`), (`"first":"blue"`, `"first":"red"`))
+  expect json.try_decode<Series>(saved.replace(right, wrong)) is none
+}
