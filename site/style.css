@@ -4,6 +4,7 @@
 
 :root {
   --room: #14211f;
+  --sheet: #1b2c29;
   --paper: #f6ecd4;
   --ink: #2b2320;
   --gold: #f5c04a;
@@ -44,11 +45,17 @@ h1 { font-size: 1.15rem }
 
 .tools { display: flex; grid-area: tools; gap: 0.25rem; align-items: center; justify-content: end }
 
-dialog { width: 38rem; border-color: #ffffff24; background: #1b2c29; color: var(--paper) }
+dialog { width: 38rem; border-color: #ffffff24; background: var(--sheet); color: var(--paper) }
 dialog h2 { font: 700 1.4rem var(--font-heading) }
 
 button:not(.primary, .ghost) { background: #ffffff1f; color: var(--paper) }
 button:not(.primary):hover { background: #ffffff33 }
+
+/* Where there's no room for its label, the scorecard's button is just an icon. */
+@media (width < 42rem) or (62rem <= width < 72rem) or (height < 32rem) {
+  .scorecard { padding-inline: 0.45rem }
+  .scorecard span { display: none }
+}
 
 @media (width < 62rem) {
   .room {
@@ -70,6 +77,9 @@ button:not(.primary):hover { background: #ffffff33 }
 @media (width < 24rem) {
   h1, .which-game { font-size: 0.75rem }
   .title img { display: none }
+  .tools { gap: 0.15rem }
+  .tools button { min-width: 2.1rem; padding-inline: 0.4rem; font-size: 0.85rem }
+  .tools .icon { width: 2.1rem }
 }
 
 /* A phone on its side has no height to spare, so all but the table goes in a column. */
@@ -82,6 +92,9 @@ button:not(.primary):hover { background: #ffffff33 }
       "tools table" auto
       / 13rem minmax(0, 1fr);
   }
+
+  .tools button, .room > footer button { min-width: 2.25rem; min-height: 2.25rem; padding: 0 0.4rem; font-size: 0.85rem }
+  .tools .icon { width: 2.25rem }
 }
 
 /* With the browser's bars showing too, the title is left to screen readers. */

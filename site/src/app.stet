@@ -6,6 +6,7 @@ import ./help { Help }
 import ./keys
 import ./play
 import ./scoreboard { Scoreboard }
+import ./scoresheet { Scoresheet }
 import ./seeds { RandomSeeds, Seeds }
 import ./setup { Setup }
 import ./sound
@@ -15,7 +16,7 @@ import ./words
 
 with Seeds = RandomSeeds {}, Speaker = WebAudio {}
 
-type Topic = setup | help
+type Topic = setup | help | scorecard
 
 var open_dialog: Topic? = none
 
@@ -39,6 +40,7 @@ view Page() {
     <Caption/>
     if @open_dialog == Topic.setup { <Setup on.close={@open_dialog = none}/> }
     if @open_dialog == Topic.help { <Help on.close={@open_dialog = none}/> }
+    if @open_dialog == Topic.scorecard { <Scoresheet on.close={@open_dialog = none}/> }
     <tooltips.Tooltips/>
   </main>
 }
@@ -61,6 +63,15 @@ view Tools() {
       on.click={@open_dialog = Topic.help}
     >
       <Icon name={icons.circle_question_mark}/>
+    </button>
+    <button
+      class="scorecard"
+      aria-label="Scorecard"
+      data-tip="Scorecard"
+      on.click={@open_dialog = Topic.scorecard}
+    >
+      <Icon name={icons.clipboard_list}/>
+      <span>"Scorecard"</span>
     </button>
     <button on.click={@open_dialog = Topic.setup}>"New match"</button>
   </div>

@@ -52,16 +52,16 @@ test "the coach steps aside once a shot is lined up" {
 }
 
 // It has the longest name, and once the pegs are down, the widest scores.
-fn open_crowded_match(shots: Size) -> BrowserTab {
+fn open_crowded_match(shots: Size, is_touched: Bool = false) -> BrowserTab {
   tokens = sample_tokens.map(token => Token { ..token, value: -9 })
-  open_series(
-    free_play(
-      game_after(ten_places[..shots], tokens),
-      computer: Level.regular,
-      surface: :worn,
-      earlier_winners: List.filled_by(24, i => Side.all[i % 2]),
-    )
+  series = free_play(
+    game_after(ten_places[..shots], tokens),
+    computer: Level.regular,
+    surface: :worn,
+    earlier_winners: List.filled_by(24, i => Side.all[i % 2]),
   )
+
+  open_series(series, is_touched: is_touched)
 }
 
 // These take in phones with the browser's bars showing, and each side of each change of layout.
@@ -89,13 +89,27 @@ fn expect_all_to_fit(tab: BrowserTab) {
 
 test "nothing overlaps anything else or runs off the screen, in any window" {
   set_time_limit(120s)
-  expect_all_to_fit(open_crowded_match(each(0, 6, 10)))
+  expect_all_to_fit(open_crowded_match(each(0, 6, 10), is_touched: each(false, true)))
 }
 
 test "a match that has grown, and one that's won, fit every window too" {
   set_time_limit(120s)
   series = match_after(:two, [(-10, -27), (-27, each(-10, -9))], computer: Level.regular)
-  expect_all_to_fit(open_series(series))
+  expect_all_to_fit(open_series(series, is_touched: true))
+}
+
+test "the scorecard fits every window" {
+  set_time_limit(120s)
+  series = match_after(:two, [(-10, -27), (-27, -10), (-27, -20)], computer: Level.regular)
+  tab = open_series(series, is_touched: each(false, true))
+  tab.click("Scorecard")
+  for (width, height) in windows {
+    tab.resize(width, height)
+    expect (width, height, tab.overflows_horizontally(css("dialog, .games, td")))
+      == (width, height, false)
+    box = tab.bounding_box(css("dialog"))
+    expect 0.0 <= box.x <= F64(width) - box.width and 0.0 <= box.y <= F64(height) - box.height
+  }
 }
 
 test "clicking, typing and reloading at random doesn't break it" {

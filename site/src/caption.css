@@ -18,7 +18,7 @@ span { color: var(--faint) }
 @media (width < 30rem) {
   .one-line { column-gap: 1rem }
   .one-line:has(button) strong { font-size: 1.05rem }
-  .one-line:has(button) span { font-size: 0.85rem }
+  span { font-size: 0.85rem }
 }
 
 @media (height < 32rem) and (orientation: landscape) {

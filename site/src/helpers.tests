@@ -72,7 +72,7 @@ pub fn match_after(
 }
 
 // Each player rings a quarter of the board, at their own end. It's an upper one if Red starts.
-pub fn quarter_place(game: Game, id: Int) -> Point {
+fn quarter_place(game: Game, id: Int) -> Point {
   (x, y) = (if id / 2 % 2 == 0 { 400 } else { 100 }, 60 + 60 * (id / 2))
   at(-x * game.owner(id).forward, -y * game.first.forward)
 }
@@ -165,9 +165,14 @@ pub fn open_game(game: Game, surface: Surface = :polished) -> BrowserTab {
   open_series(free_play(game, surface: surface))
 }
 
-pub fn open_series(series: Series) -> BrowserTab {
+pub fn open_series(series: Series, is_touched: Bool = false) -> BrowserTab {
+  open_save(json.encode(series), is_touched: is_touched)
+}
+
+pub fn open_save(saved: Str, is_touched: Bool = false) -> BrowserTab {
   tab = open_blank_tab()
-  tab.store(:session, "series", json.encode(series))
+  if is_touched { tab.add_touch_screen() }
+  tab.store(:session, "series", saved)
   tab.set_frame_rate(10)
   tab.visit("/")
   tab
@@ -186,6 +191,12 @@ pub fn slide_to(tab: BrowserTab, side: Side, x: F64, y: F64) {
   pull_for(tab, side, x, y)
   tab.pointer_up()
   wait(3s)
+}
+
+// Takes this shot of a game in a `match_after`, and waits for the slide.
+pub fn ring_quarter(tab: BrowserTab, game: Game, id: Int) {
+  place = quarter_place(game, id)
+  slide_to(tab, game.owner(id), F64(place.x), F64(place.y))
 }
 
 // Whether one of this side's pegs is drawn at (x, y).

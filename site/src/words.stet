@@ -43,6 +43,11 @@ pub fn grounds(card: Scorecard, won: Victory) -> Text {
   }
 }
 
+pub fn earlier_wins(series: Series, card: Scorecard) -> Text {
+  each_side = Side.all.map(side => "{name(series, side)} {card.earlier_wins(side)}")
+  "Earlier wins: {each_side.join(", ")}"
+}
+
 pub fn which_game(card: Scorecard, number: Int) -> Text {
   games = card.planned_games() else return "Free play, game {number}"
   "Game {number} of {games}"
