@@ -8,6 +8,7 @@
   --paper: #f6ecd4;
   --ink: #2b2320;
   --gold: #f5c04a;
+  --replay: #d5b8ff;
   --faint: #b4c2b8;
   --radius: 10px;
   --font-size: 0.95rem;
@@ -36,6 +37,9 @@ svg text { dominant-baseline: central }
   color: var(--paper);
   background: radial-gradient(ellipse at 50% 50%, #33524a, var(--room) 85%);
 }
+
+.replaying { background: radial-gradient(ellipse at 50% 50%, #503a75, #1d1530 85%) }
+.replaying .which-game { color: var(--replay) }
 
 .title { display: grid; grid-area: title; grid-template-columns: auto 1fr; align-content: center; align-items: center }
 .title img { grid-row: span 2; margin-right: 0.5rem }

@@ -5,6 +5,9 @@ import ./caption { Caption }
 import ./help { Help }
 import ./keys
 import ./play
+import ./playback
+import ./replay_bar { ReplayBar }
+import ./scene
 import ./scoreboard { Scoreboard }
 import ./scoresheet { Scoresheet }
 import ./seeds { RandomSeeds, Seeds }
@@ -23,6 +26,7 @@ var open_dialog: Topic? = none
 view Page() {
   <main
     class="room dark"
+    class.replaying={playback.is_open}
     on.pointerup={sound.wake()}
     on.keydown={
       sound.wake()
@@ -32,12 +36,12 @@ view Page() {
     <header class="title">
       <img src="/icon.svg" alt="" width="40" height="40"/>
       <h1>"Snap the Rubber Band"</h1>
-      <p class="which-game">{words.which_game(play.scorecard, play.series.game_number())}</p>
+      <p class="which-game">{words.which_game(play.scorecard, scene.game_number)}</p>
     </header>
     <Scoreboard/>
     <Tools/>
     <Tabletop/>
-    <Caption/>
+    if playback.is_open { <ReplayBar/> } else { <Caption/> }
     if @open_dialog == Topic.setup { <Setup on.close={@open_dialog = none}/> }
     if @open_dialog == Topic.help { <Help on.close={@open_dialog = none}/> }
     if @open_dialog == Topic.scorecard { <Scoresheet on.close={@open_dialog = none}/> }

@@ -1,9 +1,9 @@
-import test_tabs { BrowserTab, css, open_tab }
+import test_tabs { BrowserTab, css, open_tab, wait }
 
 import ./computer { Level }
 import ./helpers {
-  free_play, game_after, match_after, open_game, open_series, sample_game, sample_tokens,
-  ten_places,
+  free_play, game_after, match_after, open_game, open_replay, open_series, sample_game,
+  sample_tokens, ten_places,
 }
 import ./scoring { Token }
 import ./side { Side }
@@ -96,6 +96,17 @@ test "a match that has grown, and one that's won, fit every window too" {
   set_time_limit(120s)
   series = match_after(:two, [(-10, -27), (-27, each(-10, -9))], computer: Level.regular)
   expect_all_to_fit(open_series(series, is_touched: true))
+}
+
+test "a replay fits every window" {
+  set_time_limit(120s)
+  series = match_after(:two, [(-27, -27)], computer: Level.regular)
+  tab = open_series(series, is_touched: each(false, true))
+  open_replay(tab, 1)
+  for _ in 0..10 { tab.press("right") }
+  wait(3s)
+  expect tab.is_visible("Shot 10 of 10, by Computer")
+  expect_all_to_fit(tab)
 }
 
 test "the scorecard fits every window" {

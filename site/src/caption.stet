@@ -1,5 +1,6 @@
 // The line under the table, which says what's happening.
 import ./play
+import ./scene
 import ./words
 
 pub view Caption() {
@@ -20,7 +21,7 @@ pub view Caption() {
       } else if play.phase is :finished {
         <Verdict/>
         if play.scorecard.has_just_grown() { <span>"All level, so two more games"</span> }
-      } else if play.seconds_fixed is not none {
+      } else if scene.seconds_fixed is not none {
         <strong>"Snap!"</strong>
       }
     </p>
@@ -31,25 +32,30 @@ pub view Caption() {
 view WhatNext() {
   <div class="row">
     if play.victory is not none {
-      <button class="primary" autofocus on.click={play.rematch()}>"Rematch"</button>
-    } else if play.series.length == :free {
-      <button class="primary" autofocus on.click={play.next_game(play.new_table())}>
-        "Next table"
-      </button>
-      <button on.click={play.next_game(play.game.tokens)}>"Same table again"</button>
+      <Onward class="primary" autofocus on.press={play.rematch()}>"Rematch"</Onward>
     } else {
-      <button class="primary" autofocus on.click={play.next_game(play.new_table())}>
-        "Next game"
-      </button>
+      <Onward class="primary" autofocus on.press={play.next_game(play.new_table())}>
+        if play.series.length == :free { "Next table" } else { "Next game" }
+      </Onward>
+      if play.series.length == :free {
+        <Onward on.press={play.next_game(play.game.tokens)}>"Same table again"</Onward>
+      }
     }
   </div>
 }
 
-view Verdict() {
-  live red = play.bands.score(:red, play.game.tokens)
-  live blue = play.bands.score(:blue, play.game.tokens)
+// This can appear just where Close replay was, so it ignores the second half of a double click.
+view Onward(on.press, children: view(), ...button) {
+  <button on.click={if event.click_count < 2 { on.press() }} ...>
+    children()
+  </button>
+}
 
-  if play.winner is some(side) {
+view Verdict() {
+  live red = scene.bands.score(:red, play.game.tokens)
+  live blue = scene.bands.score(:blue, play.game.tokens)
+
+  if scene.winner is some(side) {
     <strong class={side.name}>{words.victory(play.series, side, (@red - @blue).abs())}</strong>
   } else {
     <strong>"It’s a draw"</strong>

@@ -1,5 +1,6 @@
 // How a person lines up a shot.
 import ./play
+import ./playback
 import ./point { half_length }
 import ./pull { Pull }
 import ./shot { Lane, Shot, as_seen_by, nearest_lane, rail_setback }
@@ -72,6 +73,12 @@ task start_each_turn_afresh {
   restart on play.game
 
   @grip = :idle(0)
+}
+
+task cancel_for_a_replay {
+  run while playback.is_open
+
+  cancel()
 }
 
 // A button that's let go in another window is never reported.

@@ -18,7 +18,7 @@ import ./vector { Vector }
 pub fn at(x: X, y: Y) -> Point { Point { x, y } }
 
 // A shot straight down the table, from a rail that's 506 from the middle.
-fn shot_to(side: Side, target: Point) -> Shot {
+pub fn shot_to(side: Side, target: Point) -> Shot {
   Shot { lane: target.y * side.forward, forward: 506 + target.x * side.forward }
 }
 
@@ -197,6 +197,11 @@ pub fn slide_to(tab: BrowserTab, side: Side, x: F64, y: F64) {
 pub fn ring_quarter(tab: BrowserTab, game: Game, id: Int) {
   place = quarter_place(game, id)
   slide_to(tab, game.owner(id), F64(place.x), F64(place.y))
+}
+
+pub fn open_replay(tab: BrowserTab, number: Int) {
+  tab.click("Scorecard")
+  tab.click("Replay game {number}")
 }
 
 // Whether one of this side's pegs is drawn at (x, y).

@@ -3,6 +3,8 @@ import widgets/shortcuts { Command }
 
 import ./controls
 import ./play
+import ./playback
+import ./replay_bar
 import ./tabletop
 import ./vector { Vector }
 
@@ -34,9 +36,18 @@ const finishing: List<Command<Order>> = [
   Command { id: :cancel, label: "Cancel", keys: "escape" },
 ]
 
+type Step = back | forward | close
+
+const replaying: List<Command<Step>> = [
+  Command { id: :back, label: "Step back", keys: "left" },
+  Command { id: :forward, label: "Step forward", keys: "right" },
+  Command { id: :close, label: "Close replay", keys: "escape" },
+]
+
 var listener = shortcuts.Listener()
 
 pub fn press(event: KeyEvent) {
+  if playback.is_open { return press_in_replay(event) }
   if play.person_to_shoot is none { return }
   commands = if controls.shot is none { lining_up } else { lining_up + finishing }
   order = @listener.press(event, commands) else return
@@ -47,5 +58,14 @@ pub fn press(event: KeyEvent) {
     :carry(distance) => controls.move_along_rail(distance)
     :shoot => controls.let_go()
     :cancel => controls.cancel()
+  }
+}
+
+fn press_in_replay(event: KeyEvent) {
+  order = @listener.press(event, replaying) else return
+  match order {
+    :back => playback.back()
+    :forward => playback.forward()
+    :close => replay_bar.close()
   }
 }

@@ -13,6 +13,11 @@ pub type Phase =
   | counting(done: Size)
   | finished
 
+// The phase in which a game is left, once there's nothing more to show of its shots.
+pub fn Phase.resting(game: Game) -> Phase {
+  if game.turn() is none { :finished } else { :aiming }
+}
+
 pub fn Phase.bodies(self, game: Game) -> List<Body> {
   claim if self is not :sliding(_, _) { game.with_pegs_at(result) == game }
 

@@ -1,18 +1,19 @@
-// The game that's on the table, and how far the page has got in showing it.
+// The game that's in play, and how far the page has got in showing it.
 import random
 import storage
 
 import ./computer { Level }
 import ./layout { print_tokens }
-import ./motion { animate, ease_out }
+import ./motion { animate }
 import ./phase { Phase }
+import ./playback
 import ./scorecard { Length }
 import ./scoring { Token }
 import ./seeds { Seeds }
 import ./series { Series }
 import ./shot { Shot }
 import ./side { Side }
-import ./slide { Incident, Slide }
+import ./slide_show { show_slide }
 import ./snap
 import ./sound
 import ./surface { Surface }
@@ -21,7 +22,7 @@ import ./surface { Surface }
 live saved = storage.slot<Series?>("series", none, area: :session)
 
 pub var series = @saved.value else Series(new_table(), Level.regular, :worn, :two)
-pub var phase = if @series.game.turn() is none { Phase.finished } else { Phase.aiming }
+pub var phase = Phase.resting(@series.game)
 
 pub live game = @series.game
 
@@ -33,25 +34,19 @@ tested claim match @phase {
 }
 
 // Whoever may shoot right now.
-pub live shooter: Side? = if @phase is :aiming { @game.turn() } else { none }
-pub live is_computers_shot = @shooter is some(side) and @series.is_computer(side)
-pub live person_to_shoot: Side? = if @is_computers_shot { none } else { @shooter }
-
-// How long ago the pegs were fixed, if they have been.
-pub live seconds_fixed: F64? = match @phase {
-  :aiming | :sliding(_, _) => none
-  :snapping(seconds) => seconds
-  else => F64.infinity()
+pub live shooter: Side? = if @phase is :aiming and not playback.is_open {
+  @game.turn()
+} else {
+  none
 }
 
-pub live bodies = @phase.bodies(@game)
-pub live bands = @phase.bands(@game)
-pub live counted = @phase.counted(@game)
-pub live winner = @phase.winner(@game)
+pub live is_computers_shot = @shooter is some(side) and @series.is_computer(side)
+pub live person_to_shoot: Side? = if @is_computers_shot { none } else { @shooter }
 
 // The scorecard follows this and not the phase, so that it isn't worked out again at each frame.
 live is_counted = @phase is :finished
 pub live scorecard = @series.scorecard(@is_counted)
+pub live finished_games = @series.finished_games(@is_counted)
 pub live victory = @scorecard.victory()
 
 task save {
@@ -64,6 +59,7 @@ pub fn new_table() -> List<Token> { print_tokens(Seeds.next()) }
 
 pub fn start_series(computer: Level?, surface: Surface, length: Length) {
   shoot.stop()
+  playback.close()
   @series = Series(new_table(), computer, surface, length)
   @phase = :aiming
 }
@@ -80,10 +76,17 @@ pub fn next_game(tokens: List<Token>) {
 pub action shoot(aimed: Shot) {
   skip if running
 
+  if playback.is_open { return }
   var rng = random.new(Seeds.next())
   shot = @series.surface.disturb(aimed, edit rng)
   slide = @series.shoot(shot) else panic("nobody aims after the last shot")
-  await show_slide(slide, seconds: 0.9 + shot.power())
+  await show_slide(
+    slide,
+    shot,
+    frame => { @phase = frame },
+    incident => { sound_off(() => sound.incident(incident)) },
+  )
+
   if @game.turn() is not none {
     @phase = :aiming
   } else {
@@ -93,28 +96,9 @@ pub action shoot(aimed: Shot) {
   }
 }
 
-fn show_slide(slide: Slide, seconds: F64) {
-  var shown = -1.0
-  await animate(seconds, time => {
-    progress = ease_out(time)
-    for leg in slide.legs {
-      if shown < leg.start <= progress { sound_off(leg.incident) }
-    }
-
-    shown = progress
-    @phase = :sliding(slide, progress)
-  })
-
-  // This gives a peg that fell late the time to drop out of sight.
-  if slide.legs.any(leg => leg.incident is :fall and leg.start > 0.95) { await sleep(400ms) }
-}
-
-fn sound_off(incident: Incident) {
-  match incident {
-    :launch => sound.launch()
-    :knock(_, _, speed) => sound.knock(speed)
-    :fall => sound.fall()
-  }
+// A shot that was taken plays out behind a replay, where it's neither seen nor heard.
+fn sound_off(make_sound: fn()) {
+  if not playback.is_open { make_sound() }
 }
 
 fn show_snap() {
@@ -122,7 +106,7 @@ fn show_snap() {
   await animate(snap.both_still_at, time => {
     seconds = time * snap.both_still_at
     if Side.all.any(side => shown < snap.appears_at(side) + snap.caught_at <= seconds) {
-      sound.twang()
+      sound_off(() => sound.twang())
     }
 
     shown = seconds
@@ -132,10 +116,10 @@ fn show_snap() {
 
 fn show_count() {
   @phase = :counting(0)
-  for i, token in @bands.count_order(@game.tokens) {
+  for i, token in @game.bands().count_order(@game.tokens) {
     await sleep(220ms)
     @phase = :counting(i + 1)
-    sound.count(token.value)
+    sound_off(() => sound.count(token.value))
   }
 
   await sleep(500ms)

@@ -1,6 +1,7 @@
 // A finished game, gone through again a shot at a time. A slide depends only on the pegs and the
 // shot, so taking the same shots again gives the same slides.
 import ./game { Game }
+import ./side { Side }
 import ./slide { Slide }
 
 // `game` is the `original` as it stood after some of its shots.
@@ -15,6 +16,12 @@ pub fn Replay.of(game: Game) -> Replay? {
 
 // How many shots have been shown.
 pub fn Replay.step(self) -> Size { @game.shots.size }
+
+// Who took the shot that was shown last.
+pub fn Replay.shooter(self) -> Side? {
+  if @step() == 0 { return none }
+  @game.owner(@step() - 1)
+}
 
 // Takes the next shot again, and returns how it played out. After the last, it does nothing.
 pub fn Replay.forward(edit self) -> Slide? { @game.shoot(try @original.shots.get(@step())) }

@@ -1,6 +1,8 @@
 // Each player's score, and the pegs that they have yet to slide.
 import ./game { pegs_each }
 import ./play
+import ./playback
+import ./scene
 import ./side { Side }
 import ./words
 
@@ -8,7 +10,7 @@ pub view Scoreboard() {
   <section class="scoreboard" aria-label="Score">
     <Player side={:red}/>
     <small>
-      match play.phase {
+      match scene.phase {
         :aiming | :sliding(_, _) => "if it snapped now"
         :snapping(_) | :counting(_) => "adding up"
         :finished => "final score"
@@ -19,18 +21,20 @@ pub view Scoreboard() {
 }
 
 view Player(side: Side) {
-  live in_hand = play.game.pegs_in_hand(side)
-  live score = play.phase.score(play.game, side)
+  live in_hand = scene.game.pegs_in_hand(side)
+  live score = scene.phase.score(scene.game, side)
   live wins = play.scorecard.wins(side)
 
-  <div class="player {side.name}" class.up={play.shooter == side}>
+  <div class="player {side.name}" class.up={play.shooter == side or playback.shooter == side}>
     <div class="who">
       <b>{words.name(play.series, side)}</b>
       <span class="hand" role="img" aria-label="{@in_hand.with_noun("peg", "pegs")} left">
         for i in 0..pegs_each { <i class.spent={i >= @in_hand}></i> }
       </span>
     </div>
-    if @wins > 0 { <span class="wins">{@wins.with_noun("win", "wins")}</span> }
+    if @wins > 0 and not playback.is_open {
+      <span class="wins">{@wins.with_noun("win", "wins")}</span>
+    }
     <strong class="score" key={@score}>{words.points(@score)}</strong>
   </div>
 }

@@ -1,9 +1,12 @@
 // The dialog that shows the scorecard.
 import fields
+import icons { Icon }
 import extra/data_table
 import widgets/dialog
 
 import ./play
+import ./playback
+import ./replay { Replay }
 import ./scorecard { Outcome }
 import ./side { Side }
 import ./words
@@ -28,7 +31,7 @@ pub view Scoresheet(on.close) {
     if @card.outcomes.is_empty() {
       <p>"Each game is listed here once it’s been counted."</p>
     } else {
-      <Games outcomes={@card.outcomes}/>
+      <Games outcomes={@card.outcomes} on.chosen={on.close()}/>
     }
     <dl class="standings">
       for side in Side.all {
@@ -43,7 +46,7 @@ pub view Scoresheet(on.close) {
   </dialog.Dialog>
 }
 
-view Games(outcomes: List<Outcome>) {
+view Games(outcomes: List<Outcome>, on.chosen) {
   live rows = List.filled_by(outcomes.size, i => {
     Outcome { first, red, blue } = outcomes[i]
     Row { number: i + 1, first, red, blue, winner: outcomes[i].winner() }
@@ -55,6 +58,7 @@ view Games(outcomes: List<Outcome>) {
     data_table.column("red", words.name(play.series, :red), sortable: false, numeric: true),
     data_table.column("blue", words.name(play.series, :blue), sortable: false, numeric: true),
     data_table.column("winner", "Winner", sortable: false),
+    data_table.actions_column("Replay"),
   ]
 
   live table = data_table.table(@rows, row => "{row.number}", @columns, is_paged: false)
@@ -71,8 +75,28 @@ view Games(outcomes: List<Outcome>) {
         } else {
           "Draw"
         }
-        else => {}
+        else => <ReplayButton number={row.number} on.chosen={on.chosen()}/>
       }
     }
   </data_table.Table>
+}
+
+view ReplayButton(number: Int, on.chosen) {
+  live replay = Replay.of(play.finished_games[number - 1])
+
+  if @replay is some(chosen) {
+    <button
+      class="replay"
+      aria-label="Replay game {number}"
+      on.click={
+        playback.open(number, chosen)
+        on.chosen()
+      }
+    >
+      <Icon name={icons.play}/>
+      <span>"Replay"</span>
+    </button>
+  } else {
+    <small>"No replay"</small>
+  }
 }

@@ -6,7 +6,10 @@ import ./game { Game }
 
 with test_tabs
 
-fn rows(tab: BrowserTab) -> List<Text> { tab.texts(css("tbody tr")) }
+fn rows(tab: BrowserTab) -> List<Text> {
+  tab.texts(css("tbody tr")).map(row => Text(row.strip_suffix(" Replay") else row))
+}
+
 fn standings(tab: BrowserTab) -> List<Text> { tab.texts(css(".standings :is(dt, dd)")) }
 
 test "the scorecard opens before any game is over" {
@@ -20,7 +23,7 @@ test "it lists the finished games in order, and then the wins and totals" {
   length = each(Length.six, Length.free)
   tab = open_series(match_after(length, [(1, 0), (2, -1), (0, 20), (3, 3), (9, 9)], last_shots: 7))
   tab.click("Scorecard")
-  expect tab.texts(css("th")) == ["Game", "Started", "Red", "Blue", "Winner"]
+  expect tab.texts(css("th")) == ["Game", "Started", "Red", "Blue", "Winner", "Replay"]
   expect rows(tab) == ["1 Red 1 0 Red", "2 Blue 2 −1 Red", "3 Red 0 20 Blue", "4 Blue 3 3 Draw"]
   expect standings(tab) == ["Red", "2 wins", "Total 6", "Blue", "1 win", "Total 22"]
   expect tab.count(css(".verdict, .earlier")) == 0
@@ -86,6 +89,7 @@ test "an older page's match opens as Free play, with its game and its wins" {
   tab.reload()
   tab.click("Scorecard")
   expect tab.texts(css(".earlier")) == ["Earlier wins: Red 2, Blue 1"]
-  expect rows(tab) == ["1 Red 6 2 Red", "2 Blue 0 0 Draw"]
+  expect rows(tab) == ["1 Red 6 2 Red No replay", "2 Blue 0 0 Draw"]
   expect standings(tab) == ["Red", "3 wins", "Total 6", "Blue", "1 win", "Total 2"]
+  expect tab.count(css("tbody button")) == 1 and tab.is_visible("Replay game 2")
 }

@@ -1,6 +1,7 @@
 // The game's sounds, which are all made from short tones.
 import storage
 
+import ./slide { Incident }
 import ./speaker { Speaker, Tone }
 
 live muting = storage.slot("muted", false)
@@ -11,17 +12,25 @@ pub fn toggle() { @muting.set(not @is_muted) }
 // A browser allows sound only after a press, so call this from one.
 pub fn wake() { Speaker.wake() }
 
-pub fn launch() {
+pub fn incident(what: Incident) {
+  match what {
+    :launch => launch()
+    :knock(_, _, speed) => knock(speed)
+    :fall => fall()
+  }
+}
+
+fn launch() {
   play(Tone { from: 210.0, to: 70.0, seconds: 0.16, volume: 0.3 })
 }
 
-pub fn knock(speed: F64) {
+fn knock(speed: F64) {
   volume = min(0.05 + speed / 2000.0, 0.35)
   play(Tone { from: 1900.0, to: 1400.0, seconds: 0.05, volume })
   play(Tone { from: 320.0, to: 180.0, seconds: 0.12, volume })
 }
 
-pub fn fall() {
+fn fall() {
   play(Tone { from: 380.0, to: 45.0, seconds: 0.6, volume: 0.35 })
 }
 

@@ -16,6 +16,8 @@ svg {
 }
 
 svg:focus:not(:focus-visible) { outline: none }
+:global(.replaying) svg { box-shadow: 0 0 0 3px var(--replay), 0 1rem 2.5rem #00000080 }
+.stamp { font: 700 34px var(--font-heading); fill: var(--replay) }
 .ready { cursor: grab }
 .pulling { cursor: grabbing }
 

@@ -8,9 +8,11 @@ import ./launcher { Launcher }
 import ./opponent
 import ./pegs { Knocks, PegInPlay }
 import ./play
+import ./playback
 import ./receipt { Receipt }
 import ./rubber { Outline, RubberBand, Territory }
 import ./scenery { Scenery }
+import ./scene
 import ./side { Side }
 import ./tokens { PrintedToken, RaisedValue }
 import ./words
@@ -33,7 +35,13 @@ pub view Tabletop() {
       style.--aspect={@framing.half_across / @framing.half_down}
       viewBox={@framing.view_box()}
       role="application"
-      aria-label="The table. Aim with the arrow keys, and shoot with Space."
+      aria-label={
+        if playback.is_open {
+          "A replay. Step through it with the left and right arrows, and close it with Escape."
+        } else {
+          "The table. Aim with the arrow keys, and shoot with Space."
+        }
+      }
       tabindex="0"
       class.ready={play.person_to_shoot is not none}
       class.pulling={controls.is_pulling}
@@ -46,41 +54,53 @@ pub view Tabletop() {
     >
       <g transform="rotate({@framing.degrees})">
         <Scenery/>
+        if playback.is_open { <ReplayStamps/> }
         <Print/>
         <Pieces/>
         if play.shooter is some(side) { <NextShot key={side} side={side}/> }
-        if play.phase is :aiming | :finished { <Values/> }
-        if play.phase is :counting(_) | :finished { <Receipts/> }
+        if scene.phase is :aiming | :finished { <Values/> }
+        if scene.phase is :counting(_) | :finished { <Receipts/> }
       </g>
     </svg>
   </div>
 }
 
+// There's one in each corner, on the decks and clear of the receipts.
+view ReplayStamps() {
+  for corner in ["-600 -230", "-600 230", "600 -230", "600 230"] {
+    <g transform="translate({corner})" aria-hidden="true">
+      <text class="stamp upright">"REPLAY"</text>
+    </g>
+  }
+}
+
 // What lies flat on the board.
 view Print() {
-  if play.phase is not :snapping(_) {
-    for side in Side.all { <Territory side={side} band={play.bands.of(side)}/> }
+  if scene.phase is not :snapping(_) {
+    for side in Side.all { <Territory side={side} band={scene.bands.of(side)}/> }
   }
-  for i, token in play.game.tokens key i {
-    is_counted = play.counted.has(token)
+  for i, token in scene.game.tokens key i {
+    is_counted = scene.counted.has(token)
     <PrintedToken
       token={token}
-      fate={if is_counted { play.bands.fate(token) } else { :free }}
-      is_paying={is_counted and play.phase is :counting(_)}
+      fate={if is_counted { scene.bands.fate(token) } else { :free }}
+      is_paying={is_counted and scene.phase is :counting(_)}
     />
   }
-  if play.seconds_fixed is none {
-    for side in Side.all { <Outline side={side} band={play.bands.of(side)}/> }
+  if scene.seconds_fixed is none {
+    for side in Side.all { <Outline side={side} band={scene.bands.of(side)}/> }
   }
 }
 
 // What stands on the board.
 view Pieces() {
-  for body in play.bodies { <PegInPlay body={body} side={play.game.owner(body.id)}/> }
-  if play.phase is :sliding(slide, progress) { <Knocks slide={slide} progress={progress}/> }
-  if play.seconds_fixed is some(seconds) {
+  for body in scene.bodies {
+    <PegInPlay body={body} side={scene.game.owner(body.id)}/>
+  }
+  if scene.phase is :sliding(slide, progress) { <Knocks slide={slide} progress={progress}/> }
+  if scene.seconds_fixed is some(seconds) {
     for side in Side.all {
-      <RubberBand side={side} band={play.bands.of(side)} seconds={seconds}/>
+      <RubberBand side={side} band={scene.bands.of(side)} seconds={seconds}/>
     }
   }
 }
@@ -100,8 +120,8 @@ view NextShot(side: Side) {
 }
 
 view Values() {
-  for i, token in play.game.tokens key i {
-    if play.bands.fate(token) != :shared { <RaisedValue token={token}/> }
+  for i, token in scene.game.tokens key i {
+    if scene.bands.fate(token) != :shared { <RaisedValue token={token}/> }
   }
 }
 
@@ -110,8 +130,8 @@ view Receipts() {
     <Receipt
       side={side}
       name={words.name(play.series, side)}
-      tally={play.phase.tally(play.game, side)}
-      is_winner={play.winner == side}
+      tally={scene.phase.tally(scene.game, side)}
+      is_winner={scene.winner == side}
     />
   }
 }

@@ -1,5 +1,6 @@
 // What the page says.
 import ./game { Game, pegs_each }
+import ./replay { Replay }
 import ./scorecard { Scorecard, Victory }
 import ./series { Series }
 import ./side { Side }
@@ -41,6 +42,12 @@ pub fn grounds(card: Scorecard, won: Victory) -> Text {
     :wins => "On wins, {card.wins(winner)} to {card.wins(loser)}"
     :points => "On points, {points(card.total(winner))} to {points(card.total(loser))}"
   }
+}
+
+pub fn replay_step(series: Series, replay: Replay) -> Text {
+  side = replay.shooter() else return "The empty table"
+  who = if is_solo_player(series, side) { "you" } else { name(series, side) }
+  "Shot {replay.step()} of {2 * pegs_each}, by {who}"
 }
 
 pub fn earlier_wins(series: Series, card: Scorecard) -> Text {

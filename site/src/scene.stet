@@ -1,0 +1,19 @@
+// What's on the table: a replay while one is open, and otherwise the game in play.
+import ./play
+import ./playback
+
+pub live game = playback.replay?.game else play.game
+pub live phase = playback.phase else play.phase
+pub live game_number = playback.game_number else play.series.game_number()
+
+// How long ago the pegs were fixed, if they have been.
+pub live seconds_fixed: F64? = match @phase {
+  :aiming | :sliding(_, _) => none
+  :snapping(seconds) => seconds
+  else => F64.infinity()
+}
+
+pub live bodies = @phase.bodies(@game)
+pub live bands = @phase.bands(@game)
+pub live counted = @phase.counted(@game)
+pub live winner = @phase.winner(@game)
