@@ -17,3 +17,7 @@ pub live bodies = @phase.bodies(@game)
 pub live bands = @phase.bands(@game)
 pub live counted = @phase.counted(@game)
 pub live winner = @phase.winner(@game)
+
+// The running score of a game's last slide would end on the result, before the count had begun.
+pub live is_score_withheld =
+  @phase is :sliding(_, _) and @game.turn() is none and not playback.is_open

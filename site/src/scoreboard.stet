@@ -11,6 +11,7 @@ pub view Scoreboard() {
     <Player side={:red}/>
     <small>
       match scene.phase {
+        :sliding(_, _) if scene.is_score_withheld => "last shot"
         :aiming | :sliding(_, _) => "if it snapped now"
         :snapping(_) | :counting(_) => "adding up"
         :finished => "final score"
@@ -22,7 +23,12 @@ pub view Scoreboard() {
 
 view Player(side: Side) {
   live in_hand = scene.game.pegs_in_hand(side)
-  live score = scene.phase.score(scene.game, side)
+  live score = if scene.is_score_withheld {
+    "?"
+  } else {
+    words.points(scene.phase.score(scene.game, side))
+  }
+
   live wins = play.scorecard.wins(side)
 
   <div class="player {side.name}" class.up={play.shooter == side or playback.shooter == side}>
@@ -35,6 +41,6 @@ view Player(side: Side) {
     if @wins > 0 and not playback.is_open {
       <span class="wins">{@wins.with_noun("win", "wins")}</span>
     }
-    <strong class="score" key={@score}>{words.points(@score)}</strong>
+    <strong class="score" key={@score}>{@score}</strong>
   </div>
 }

@@ -2,7 +2,7 @@ import test_tabs { BrowserTab, becomes_true, css, wait }
 
 import ./game { Game }
 import ./helpers {
-  exposed_corner, game_after, lively_game, model_haul, open_game, sample_game, slide_to,
+  exposed_corner, game_after, lively_game, model_haul, open_game, pull_for, sample_game, slide_to,
 }
 import ./shot { Shot }
 
@@ -47,6 +47,17 @@ test "the tokens are counted from nothing, and only then is there a winner" {
   expect tab.texts(css(".receipt.red text")) == ["Red", "Prizes", "+12", "Penalties", "−2", "10"]
   expect tab.texts(css(".receipt.blue text")) == ["Blue", "Prizes", "+1", "Penalties", "−3", "−2"]
   expect tab.count(css(".red .winning")) == 1 and tab.count(css(".blue .winning")) == 0
+}
+
+test "the last slide's running score doesn't give the result away" {
+  tab = open_game(sample_game(9))
+  pull_for(tab, :blue, 100.0, 300.0)
+  tab.pointer_up()
+  expect tab.is_visible("last shot")
+  while not tab.is_visible("Snap!") {
+    expect tab.texts(css(".score")) == ["?", "?"]
+    wait(100ms)
+  }
 }
 
 fn numbers(tab: BrowserTab, selector: Str) -> List<Int> {
