@@ -93,6 +93,7 @@ pub action shoot(aimed: Shot) {
     await show_snap()
     await show_count()
     @phase = :finished
+    if @victory is not none { sound_off(() => sound.fanfare()) }
   }
 }
 

@@ -40,7 +40,7 @@ view Line(label: Str, amount: Str, y: Int) {
 }
 
 // A burst of little rubber bands. Stepping by the golden angle spreads them evenly.
-view Confetti() {
+pub view Confetti() {
   for i in 0..48 {
     landing = Vector.at_angle(tau * 0.382 * F64(i)) * (140.0 + 6.0 * F64(i))
     <ellipse

@@ -50,6 +50,13 @@ pub fn count(value: Int) {
   }
 }
 
+// A major chord, for the end of a match.
+pub fn fanfare() {
+  for pitch in [392.0, 494.0, 587.0, 784.0] {
+    play(Tone { from: pitch, to: pitch, seconds: 2.0, volume: 0.12 })
+  }
+}
+
 fn play(tone: Tone) {
   if not @is_muted { Speaker.play(tone) }
 }

@@ -1,4 +1,5 @@
 // The table and all that's on it.
+import ./celebration { Celebration }
 import ./coach { Coach }
 import ./controls
 import ./frame { Frame }
@@ -60,6 +61,13 @@ pub view Tabletop() {
         if play.shooter is some(side) { <NextShot key={side} side={side}/> }
         if scene.phase is :aiming | :finished { <Values/> }
         if scene.phase is :counting(_) | :finished { <Receipts/> }
+        if play.victory is some(victory) and not playback.is_open {
+          <Celebration
+            winner={victory.winner}
+            headline={words.match_won(play.series, victory)}
+            grounds={words.grounds(play.scorecard, victory)}
+          />
+        }
       </g>
     </svg>
   </div>
