@@ -1,4 +1,4 @@
-import test_tabs { BrowserTab, css, open_tab, wait }
+import test_tabs { BoundingBox, BrowserTab, css, open_tab, wait }
 
 import ./computer { Level }
 import ./helpers {
@@ -90,6 +90,25 @@ fn expect_all_to_fit(tab: BrowserTab) {
 test "nothing overlaps anything else or runs off the screen, in any window" {
   set_time_limit(120s)
   expect_all_to_fit(open_crowded_match(each(0, 6, 10), is_touched: each(false, true)))
+}
+
+test "the wins badge keeps clear of the pegs in hand, and of the table" {
+  set_time_limit(120s)
+  tab = open_crowded_match(6)
+  for (width, height) in windows {
+    tab.resize(width, height)
+    others = tab.bounding_boxes(css(".hand, #table"))
+    for badge in tab.bounding_boxes(css(".wins")) {
+      with_room = BoundingBox {
+        x: badge.x - 4.0,
+        y: badge.y - 4.0,
+        width: badge.width + 8.0,
+        height: badge.height + 8.0,
+      }
+
+      expect (width, height, others.filter(box => box.overlaps(with_room))) == (width, height, [])
+    }
+  }
 }
 
 test "a match that has grown, and one that's won, fit every window too" {

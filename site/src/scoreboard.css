@@ -8,7 +8,8 @@ small { flex: none; width: 4.6rem; color: var(--faint); font-size: 0.75rem; line
   justify-content: space-between;
   width: 12rem;
   min-width: 0;
-  padding: 0.35rem 0.8rem;
+  margin-bottom: 0.4rem;
+  padding: 0.3rem 0.8rem 0.55rem;
   border: 2px solid transparent;
   border-radius: 14px;
   background: #00000047;
@@ -66,7 +67,7 @@ small { flex: none; width: 4.6rem; color: var(--faint); font-size: 0.75rem; line
 @media (height < 32rem) and (orientation: landscape) {
   .scoreboard { flex-direction: column; gap: 0.15rem }
   small, .player { width: 100% }
-  .player { padding: 0.2rem 0.55rem }
+  .player { margin: 0; padding: 0.2rem 0.55rem }
   .wins { position: static; translate: none; padding-inline: 0.35rem }
   .score { font-size: 1.4rem }
 }
