@@ -63,10 +63,12 @@ view Ghost(place: Vector) {
 // The way that a peg would go after the knock.
 view Rebound(body: Body) {
   if body.velocity.length() > 20.0 {
-    <path
-      class="rebound"
-      d="M {peg_radius + 4.0} 0 h {12.0 + body.velocity.length() / 9.0} m -9 -7 l 9 7 l -9 7"
-      transform="{paths.move_to(body.place)} rotate({body.velocity.angle().to_degrees()})"
-    />
+    arrow = "M {peg_radius + 4.0} 0 h {12.0 + body.velocity.length() / 9.0} m -9 -7 l 9 7 l -9 7"
+
+    // The casing sets it off from a black token.
+    <g transform="{paths.move_to(body.place)} rotate({body.velocity.angle().to_degrees()})">
+      <path class="casing" d={arrow}/>
+      <path class="rebound" d={arrow}/>
+    </g>
   }
 }

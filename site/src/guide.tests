@@ -18,6 +18,12 @@ test "the guide stops at a peg that's in the way" {
   expect tab.count(css(".rebound")) == 2 and tab.count(css(".prospect")) == 0
 }
 
+test "a struck peg's arrow is drawn over the tokens' values" {
+  tab = open_game(sample_game(4))
+  pull_for(tab, :red, 700.0, 140.0)
+  expect tab.count(css(".value ~ .guide .rebound")) == 2 and tab.count(css(".guide ~ .value")) == 0
+}
+
 test "the guide warns of a shot that would leave the board" {
   tab = open_game(sample_game(5))
   pull_for(tab, :blue, -600.0, -60.0)

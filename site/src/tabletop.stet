@@ -58,8 +58,8 @@ pub view Tabletop() {
         if playback.is_open { <ReplayStamps/> }
         <Print/>
         <Pieces/>
-        if play.shooter is some(side) { <NextShot key={side} side={side}/> }
         if scene.phase is :aiming | :finished { <Values/> }
+        if play.shooter is some(side) { <NextShot key={side} side={side}/> }
         if scene.phase is :counting(_) | :finished { <Receipts/> }
         if play.victory is some(victory) and not playback.is_open {
           <Celebration
@@ -129,7 +129,7 @@ view NextShot(side: Side) {
 
 view Values() {
   for i, token in scene.game.tokens key i {
-    if scene.bands.fate(token) != :shared { <RaisedValue token={token}/> }
+    <RaisedValue token={token} is_shared={scene.bands.fate(token) == :shared}/>
   }
 }
 

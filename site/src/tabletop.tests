@@ -36,3 +36,9 @@ test "the score holds until the knock that changes it is seen" {
   wait(3s)
   expect tab.texts(css(".red .score")) == ["0"]
 }
+
+test "a shared token's value is drawn over the pegs and the bands" {
+  tab = open_game(sample_game(10))
+  expect tab.texts(css(".band ~ .value > .spoiled")) == ["+9"]
+  expect tab.count(css(".raised")) == 6 and tab.count(css(".value ~ :is(.peg, .band)")) == 0
+}

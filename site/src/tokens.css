@@ -6,6 +6,7 @@ text { font-size: 22px; font-weight: 800; fill: var(--ink) }
 .penalty ~ text { fill: var(--paper) }
 .raised { stroke: var(--gold); stroke-width: 5; stroke-linejoin: round; paint-order: stroke }
 .raised.negative { fill: var(--paper); stroke: var(--ink) }
+.raised.spoiled { fill: #5f564f; stroke: #e4ded3 }
 
 .halo { fill: #fffaf0; stroke: var(--side, transparent); stroke-width: 5; scale: 0.5; transition: scale 0.2s }
 :is(.red, .blue) > .halo { scale: 1 }

@@ -34,8 +34,8 @@ pub view PrintedToken(token: Token, fate: Fate, is_paying: Bool) {
 }
 
 // A token's value again, to go over any peg or band that's hiding it.
-pub view RaisedValue(token: Token) {
-  <g transform={paths.move_to(Vector.to(token.center))} aria-hidden="true">
-    <text class="raised upright" class.negative={token.value < 0}>{words.signed(token.value)}</text>
+pub view RaisedValue(token: Token, is_shared: Bool) {
+  <g class="value" transform={paths.move_to(Vector.to(token.center))} aria-hidden="true">
+    <text class="raised upright" class.negative={token.value < 0} class.spoiled={is_shared}>{words.signed(token.value)}</text>
   </g>
 }
