@@ -15,7 +15,7 @@ import ./rubber { Outline, RubberBand, Territory }
 import ./scenery { Scenery }
 import ./scene
 import ./side { Side }
-import ./tokens { PrintedToken, RaisedValue }
+import ./tokens { PrintedToken, RaisedValue, Ruling }
 import ./words
 
 pub var framing = Frame.fitting(Window.size())
@@ -58,7 +58,7 @@ pub view Tabletop() {
         if playback.is_open { <ReplayStamps/> }
         <Print/>
         <Pieces/>
-        if scene.phase is :aiming | :finished { <Values/> }
+        if scene.is_at_rest { <Values/> }
         if play.shooter is some(side) { <NextShot key={side} side={side}/> }
         if scene.phase is :counting(_) | :finished { <Receipts/> }
         if play.victory is some(victory) and not playback.is_open {
@@ -93,6 +93,7 @@ view Print() {
       token={token}
       fate={if is_counted { scene.bands.fate(token) } else { :free }}
       is_paying={is_counted and scene.phase is :counting(_)}
+      is_value_moved={not scene.close_calls[i].is_empty()}
     />
   }
   if scene.seconds_fixed is none {
@@ -129,7 +130,14 @@ view NextShot(side: Side) {
 
 view Values() {
   for i, token in scene.game.tokens key i {
-    <RaisedValue token={token} is_shared={scene.bands.fate(token) == :shared}/>
+    if not scene.close_calls[i].is_empty() { <Ruling token={token} calls={scene.close_calls[i]}/> }
+  }
+  for i, token in scene.game.tokens key i {
+    <RaisedValue
+      token={token}
+      is_shared={scene.bands.fate(token) == :shared}
+      calls={scene.close_calls[i]}
+    />
   }
 }
 

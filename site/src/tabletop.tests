@@ -1,6 +1,7 @@
 import test_tabs { becomes_true, css, wait }
 
-import ./helpers { exposed_corner, game_after, has_peg, open_game, pull_for, sample_game }
+import ./helpers { at, exposed_corner, game_after, has_peg, open_game, pull_for, sample_game }
+import ./scoring { Token }
 
 with test_tabs
 
@@ -41,4 +42,14 @@ test "a shared token's value is drawn over the pegs and the bands" {
   tab = open_game(sample_game(10))
   expect tab.texts(css(".band ~ .value > .spoiled")) == ["+9"]
   expect tab.count(css(".raised")) == 6 and tab.count(css(".value ~ :is(.peg, .band)")) == 0
+}
+
+test "a close call shows the token's center, says in or out, and moves the value to that side" {
+  (y, tag, value_at) = each((-199, "in", -177), (-200, "out", -222), (-220, "", -242))
+  tokens = [Token { center: at(-100, y), value: 4 }]
+  places = [at(100, -200), at(400, 0), at(-300, -200), at(400, 100), at(-200, 200)]
+  tab = open_game(game_after(places, tokens))
+  expect tab.attribute(css(".ruling:has(.pin)"), "transform") == "translate(-100.0,{y}.0)"
+  expect tab.texts(css(".red > .tag")).join("") == tag
+  expect tab.attribute(css(".value"), "transform") == "translate(-100.0,{value_at}.0)"
 }

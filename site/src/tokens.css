@@ -4,9 +4,18 @@
 
 text { font-size: 22px; font-weight: 800; fill: var(--ink) }
 .penalty ~ text { fill: var(--paper) }
-.raised { stroke: var(--gold); stroke-width: 5; stroke-linejoin: round; paint-order: stroke }
+.raised { stroke: var(--gold); stroke-width: 7; stroke-linejoin: round; paint-order: stroke }
 .raised.negative { fill: var(--paper); stroke: var(--ink) }
 .raised.spoiled { fill: #5f564f; stroke: #e4ded3 }
+.moved { opacity: 0 }
+
+.casing { stroke: #fffaf0; stroke-width: 10 }
+.exact { stroke: var(--side); stroke-width: 2.5 }
+.pin { fill: var(--ink); stroke: #fffaf0; stroke-width: 2.5 }
+.tag rect { fill: #fffaf0; stroke: var(--side); stroke-width: 2 }
+.tag text { font-size: 20px; letter-spacing: 0; fill: var(--side-dark) }
+.inside rect { fill: var(--side) }
+.inside text { fill: #fff }
 
 .halo { fill: #fffaf0; stroke: var(--side, transparent); stroke-width: 5; scale: 0.5; transition: scale 0.2s }
 :is(.red, .blue) > .halo { scale: 1 }
