@@ -38,6 +38,7 @@ test "the rules can be read without the keys reaching the table" {
   tab.click("How to play")
   expect tab.texts(css("dialog .token.red")) == ["+3", "−2"]
   expect tab.texts(css("dialog .token.shared")) == ["+1"]
+  expect tab.texts(css("h3")) == ["Taking a shot", "Winning a match", "Scorecard and replays"]
   tab.press("right")
   expect tab.count(css(".guide")) == 0
   tab.click("Got it")
@@ -128,14 +129,17 @@ test "a replay fits every window" {
   expect_all_to_fit(tab)
 }
 
-test "the scorecard fits every window" {
+test "each dialog fits every window" {
   set_time_limit(120s)
   series = match_after(:two, [(-10, -27), (-27, -10), (-27, -20)], computer: Level.regular)
-  tab = open_series(series, is_touched: each(false, true))
-  tab.click("Scorecard")
+  (button, is_touched) =
+    each(("Scorecard", false), ("Scorecard", true), ("New match", true), ("How to play", false))
+
+  tab = open_series(series, is_touched: is_touched)
+  tab.click(button)
   for (width, height) in windows {
     tab.resize(width, height)
-    expect (width, height, tab.overflows_horizontally(css("dialog, .games, td")))
+    expect (width, height, tab.overflows_horizontally(css("dialog, .games, td, label")))
       == (width, height, false)
     box = tab.bounding_box(css("dialog"))
     expect 0.0 <= box.x <= F64(width) - box.width and 0.0 <= box.y <= F64(height) - box.height

@@ -39,7 +39,12 @@ pub view Help(on.close) {
         "Fewer than three pegs enclose nothing, and a peg that leaves the paper is lost."
       </Example>
     </div>
+    <p>
+      "Where a band crosses a token, a dot marks its center, and the closest calls are labeled "
+      "“in” or “out”. A center that’s exactly on a band is out."
+    </p>
     <Controls/>
+    <Matches/>
     <footer><button class="primary" on.click={on.close()}>"Got it"</button></footer>
   </dialog.Dialog>
 }
@@ -62,6 +67,28 @@ view Controls() {
     <span>"Hold Shift for finer steps"</span>
     <span><KeyCaps keys="space"/>"shoot"</span>
     <span><KeyCaps keys="escape"/>"cancel"</span>
+  </p>
+}
+
+view Matches() {
+  <h3>"Winning a match"</h3>
+  <p>
+    "A match is 2, 4 or 6 games. Each table is played twice: Red starts its first game, and Blue "
+    "its second. You win as soon as you lead by more wins than there are games left, and a drawn "
+    "game gives no win."
+  </p>
+  <p>
+    "If wins are level at the end, the higher total score takes the match. If those are level too, "
+    "you play two more games. Free play goes on for as long as you like."
+  </p>
+  <h3>"Scorecard and replays"</h3>
+  <p>
+    "The scorecard, behind the clipboard button, lists the finished games. Choose one to replay it "
+    "a shot at a time. Nobody shoots until you close the replay, and it never changes the match."
+  </p>
+  <p class="key-list">
+    <span><KeyCaps keys="left"/><KeyCaps keys="right"/>"step back and forward"</span>
+    <span><KeyCaps keys="escape"/>"close the replay"</span>
   </p>
 }
 
