@@ -70,6 +70,17 @@ test "a match isn't seen to grow before the count is over" {
   expect becomes_true(5s, () => tab.is_visible("final score")) and tab.is_visible("Game 2 of 4")
 }
 
+test "a long scorecard scrolls to its last game, which can be replayed" {
+  scores = List.filled_by(61, i => if i < 60 { (2, 1) } else { (7, 3) })
+  tab = open_series(match_after(:free, scores))
+  tab.click("Scorecard")
+  tab.scroll_by(css(".games"), 0.0, 10000.0)
+  expect becomes_true(1s, () => rows(tab).last() == "61 Red 7 3 Red")
+  expect standings(tab) == ["Red", "61 wins", "Total 127", "Blue", "0 wins", "Total 63"]
+  tab.click("Replay game 61")
+  expect tab.is_visible("The empty table") and tab.is_visible("Free play, game 61")
+}
+
 // The page saved this before matches had lengths.
 const older_save = `{"game":{"tokens":[{"center":{"x":-250,"y":-180},"value":6},`
   + `{"center":{"x":250,"y":-180},"value":2}],"first":"red","pegs":[{"x":-400,"y":-60},`

@@ -19,4 +19,5 @@ small { color: var(--faint) }
 
 @media (width < 38rem) {
   .lengths { grid-template-columns: 1fr 1fr }
+  .lengths label { gap: 0.4rem; padding-inline: 0.5rem; white-space: nowrap }
 }
