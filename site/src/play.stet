@@ -47,7 +47,7 @@ pub live person_to_shoot: Side? = if @is_computers_shot { none } else { @shooter
 live is_counted = @phase is :finished
 pub live scorecard = @series.scorecard(@is_counted)
 pub live finished_games = @series.finished_games(@is_counted)
-pub live victory = @scorecard.victory()
+pub live victory = @series.victory(@is_counted)
 
 task save {
   restart on @series

@@ -58,7 +58,12 @@ pub fn Scorecard.wins(self, side: Side) -> Int {
   @earlier_wins(side) + @outcomes.count(outcome => outcome.winner() == side)
 }
 
-pub fn Scorecard.total(self, side: Side) -> Int { @outcomes.sum(outcome => outcome.score(side)) }
+// A saved match is checked by its totals as it's read, so they mustn't be able to overflow.
+pub fn Scorecard.total(self, side: Side) -> i128 {
+  claim result == @outcomes.sum(outcome => outcome.score(side))
+
+  @outcomes.sum(outcome => i128(outcome.score(side)))
+}
 
 // How many games the match has, now that it has grown as far as it's had to. It's none in Free
 // play.

@@ -3,7 +3,7 @@ import json { Json }
 
 import ./computer { Level }
 import ./game { Game }
-import ./scorecard { Length, Outcome, Scorecard }
+import ./scorecard { Length, Outcome, Scorecard, Victory }
 import ./scoring { Token }
 import ./shot { Shot }
 import ./side { Side }
@@ -27,8 +27,9 @@ pub type Series {
   claim @length == :free
     or every i, earlier in @earlier_games { is_paired(earlier, @earlier_games[..i]) }
   // No game is played once the match is won.
-  claim @length == :free
-    or every played in 0..=@earlier_games.size { is_open(@length, @earlier_games[..played]) }
+  claim @length == :free or every played in 0..=@earlier_games.size {
+    victory_after(@length, @earlier_games[..played]) is none
+  }
 
 pub Series is Json
 
@@ -37,8 +38,8 @@ fn is_paired(game: Game, before: [Game]) -> Bool {
   game.first == :blue and game.tokens == before[before.size - 1].tokens
 }
 
-fn is_open(length: Length, games: [Game]) -> Bool {
-  Scorecard { length, outcomes: games.map(Outcome.of) }.victory() is none
+fn victory_after(length: Length, games: [Game]) -> Victory? {
+  Scorecard { length, outcomes: games.map(Outcome.of) }.victory()
 }
 
 pub fn Series.new(
@@ -56,7 +57,11 @@ pub fn Series.new(
 
 pub fn Series.shoot(edit self, shot: Shot) -> Slide? {
   claim identical(self, Series { ..old self, game: @game })
-  claim if old @game.turn() is none { result is none and identical(self, old self) }
+  claim if old @game.turn() is none {
+    result is none and identical(self, old self)
+  } else {
+    result is not none and @game.shots == old @game.shots + [shot]
+  }
 
   @game.shoot(shot)
 }
@@ -82,7 +87,7 @@ pub fn Series.next_game(edit self, take tokens: List<Token>) -> Bool {
   claim if result { @earlier_games == old @earlier_games + [old @game] }
   claim every is_counted: Bool { not result or @scorecard(is_counted) == card }
 
-  if @game.turn() is not none or @scorecard(is_counted: true).victory() is not none { return false }
+  if @game.turn() is not none or @victory(is_counted: true) is not none { return false }
   is_half_played = @length != :free and @earlier_games.size % 2 == 0
   next = Game(if is_half_played { @game.tokens } else { tokens }, @game.first.other())
   @earlier_games.push(replace(edit @game, next))
@@ -100,8 +105,8 @@ pub fn Series.scorecard(self, is_counted: Bool) -> Scorecard {
   claim result.outcomes
     == if is_counted and @game.turn() is none { earlier + [Outcome.of(@game)] } else { earlier }
 
-  // The match has no winner before its deciding game has been counted.
-  claim if result.victory() is not none { is_counted and @game.turn() is none }
+  // A line's replay is of the game that's in the same place here.
+  claim result.outcomes == @finished_games(is_counted).map(Outcome.of)
 
   Scorecard {
     length: @length,
@@ -110,7 +115,16 @@ pub fn Series.scorecard(self, is_counted: Bool) -> Scorecard {
   }
 }
 
-// It counts from 1.
+pub fn Series.victory(self, is_counted: Bool) -> Victory? {
+  claim result == @scorecard(is_counted).victory()
+
+  // The match has no winner before its deciding game has been counted.
+  claim if result is not none { is_counted and @game.turn() is none }
+
+  victory_after(@length, @finished_games(is_counted))
+}
+
+// The first game is number 1.
 pub fn Series.game_number(self) -> Int { @earlier_games.size + 1 }
 
 pub fn Series.is_computer(self, side: Side) -> Bool { @computer is not none and side == :blue }

@@ -68,7 +68,9 @@ view Tag(call: CloseCall) {
   <g class={call.side.name} transform={paths.move_to(call.nearest + call.along * 38.0)}>
     <g class="tag upright" class.inside={call.is_inside}>
       <rect x="-22" y="-12" width="44" height="24" rx="12"/>
-      <text>if call.is_inside { "in" } else { "out" }</text>
+      <text>
+        if call.is_inside { "in" } else { "out" }
+      </text>
     </g>
   </g>
 }

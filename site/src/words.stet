@@ -10,7 +10,7 @@ pub fn signed(value: Int) -> Text {
   if value > 0 { "+{value}" } else { points(value) }
 }
 
-pub fn points(value: Int) -> Text {
+pub fn points(value: i128) -> Text {
   if value < 0 { "−{-value}" } else { "{value}" }
 }
 
