@@ -27,6 +27,9 @@ The **scorecard** opens at any time. It lists the finished games, and then each 
 total. Choose a game there to **replay** it, a shot at a time, with the buttons or the left and right
 arrows. Escape, Close replay or a reload returns to the game in play.
 
+Where a band crosses a token, the band thins to its exact line, a dot marks the token's center, and
+the value steps to the center's side. The closest calls are labeled "in" or "out".
+
 ## The rules
 
 1. The players take turns until each has slid five pegs.
@@ -50,11 +53,16 @@ SPEC.md leaves these open, so they were decided here:
 - If wins are level after the last game, the higher total of all the scores takes the match. If those
   are level too, it grows by two games on a new table, as often as needed.
 - Rematch starts afresh, with the same opponent, surface and chosen length.
-- Nothing gives away a game's result, or the match's, before that game's count is over. A reload
-  ends the count.
-- While a replay is open nobody shoots, though a shot that was already taken still counts.
+- Nothing gives away a game's result, or the match's, before that game's count is over. So the
+  running scores show "?" during the tenth slide, which would end on the result. A reload ends the
+  count.
+- While a replay is open nobody shoots. A shot that was already taken still counts, and plays out
+  behind the replay, unseen and unheard. The scorecard alone doesn't stop the computer.
 - A match that was saved before matches had lengths opens as Free play. Its earlier wins are one line
-  on the scorecard, with no points, and a game whose shots weren't all kept has no replay.
+  on the scorecard, with no points, and a game whose shots weren't all kept has no replay. Its games
+  are numbered from the one that was in play.
+- Free play keeps every game, at about 1.6 KB each. A browser has room for a few thousand, and then
+  the page says that it can't save.
 
 ### What must always hold
 
@@ -92,9 +100,25 @@ Finding a band is proved to end without a panic. The other proofs are about call
   ends on the game's score. A receipt has the prizes and the penalties among those tokens, and they
   add up to that score. There's a winner only once the count is over, and it's the higher score.
   That the page takes every step, in order, is only tested.
-- **The match** (series.stet) goes on to its next game only when this one is over, and the other
-  player then starts. A decided game adds one win to its winner, and a draw adds none. Earlier wins,
-  the opponent and the surface are kept.
+- **The match** (series.stet) goes on to its next game just when this one is over and nobody has won
+  the match, and the other player then starts. With a length, both games of a pair have the same
+  tokens, Red starts the first and Blue the second, and no game follows the one that won the match.
+  The opponent, the surface and the length are kept. That each pair's table is a fresh one is only
+  tested.
+- **The scorecard** (series.stet, scorecard.stet) has each finished game once, in order, with its
+  starter and its scores. A player's wins are their earlier ones and the games in which they scored
+  more, and their total is the sum of their scores. It has the game on the table, and the match has a
+  winner, only once the page says that the count is over. That the page says so at the right time is
+  only tested.
+- **The winner** (scorecard.stet) wins on wins exactly when they lead by more than the games left, and
+  on points exactly when none are left, wins are level and their total is higher. The match grows by
+  two just when its last game leaves both level. Nobody loses a match in which they won more games,
+  no match is left with neither a winner nor a game to play, and Free play has no winner.
+- **A replay** (replay.stet) exists for each game that was played from its first shot to its tenth
+  with its shots kept. It opens on the empty table, and each step is the very table that was there
+  after that shot. A step forward gives that shot's slide, and the tenth ends on the game that was
+  scored. For a game that's read from a save, that its shots lead to its pegs is checked each time
+  its replay is offered.
 - **A new table** (layout.stet) has 24 tokens, each with a twin straight across the middle. A
   polished table (surface.stet) leaves a shot exactly as it was aimed.
 
@@ -107,17 +131,21 @@ Finding a band is proved to end without a panic. The other proofs are about call
 - That the computer plays at the chosen level, and that each level beats the one below.
 - That the page's phase belongs to its game: the slide on show is of the latest shot, and nothing
   snaps before the tenth. A `tested claim` in play.stet checks that as the page tests run.
-- That a slide is shown to its very end, and that the scoreboard adds a finished game's win to the
-  earlier ones.
+- That a slide is shown to its very end.
+- That the page's replay matches the slide as it was played, frame for frame, that nobody shoots while
+  it's open, and that it leaves the match alone. It works on its own copy of the game.
+- Which tokens are close calls, and where their marks go. That "in" and "out" agree with the scoring
+  is proved.
 - All that the page draws and says, since no proof reaches a view. The final scores, receipts and
   verdict are read back on twenty generated games and compared with a separate model, and four more
   games are followed through each step of the count.
 - The page's handling of the mouse, touch, keys and reloads, and that nothing overlaps in windows as
-  small as 320 by 568 and 568 by 280.
-- That a launch, a knock and a fall are sent to the speaker, and nothing is while it's muted. No test
-  listens to the snap, the count or the browser's own audio.
-- That a saved match is checked as it's read, for places on the board, tokens' values and at most ten
-  pegs. One that fails gives a new match.
+  small as 320 by 568 and 568 by 280, with a mouse or a touch screen.
+- That a launch, a knock, a fall and a match's fanfare are sent to the speaker, and nothing is while
+  it's muted. No test listens to the snap, the count or the browser's own audio.
+- That a saved match is checked as it's read, for places on the board, tokens' values, at most ten
+  pegs, the pairing, and no game after it was won. One that fails gives a new match. An older page's
+  match still opens.
 
 ## The code
 
@@ -125,13 +153,14 @@ It's all in site/src.
 
 | | |
 |-|-|
-| Rules, with no vars or views | point, side, band, scoring, slide, game, series, phase |
+| Rules, with no vars or views | point, side, band, scoring, slide, game, scorecard, series, replay, phase |
 | Their longer proofs | band_proofs, slide_proofs |
-| Other plain functions | vector, shot, surface, pull, layout, computer, snap, frame, paths, words |
-| State and timing | play, controls, keys, opponent, motion, sound |
+| Other plain functions | vector, shot, surface, pull, layout, computer, snap, close_call, frame, paths, words |
+| State and timing | play, playback, scene, controls, keys, opponent, motion, slide_show, sound |
 | Ports, which tests replace | seeds, speaker |
-| Views | app, scoreboard, caption, setup, help, and tabletop with the drawings that it imports |
+| Views | app, scoreboard, caption, replay_bar, scoresheet, setup, help, and tabletop with the drawings that it imports |
 
-The page uses Stet's look, icons, dialog, tooltips and shortcuts. It leaves out the shortcuts' help
-sheet, which would give the arrow keys eight rows, and extra/data_table, since the two-line receipts
-at the end are drawn in SVG on the table itself.
+The page uses Stet's look, icons, dialog, tooltips and shortcuts, and extra/data_table for the
+scorecard. It leaves out the shortcuts' help sheet, which would give the arrow keys eight rows. The
+two-line receipts at the end of a game aren't data tables, since they're drawn in SVG on the table
+itself.
