@@ -12,6 +12,13 @@ tried only in Chromium. Running it needs Node 22.15 or later, and its tests need
     stet prove          # proves the claims
     stet release        # writes the site to site/dist
 
+## A question for the owner
+
+**Should there be a swap in the second game of a pair?** The ticket offers Swap table before any
+game's first shot. But both games of a pair must have the very same table, and by then the first has
+been played on it. That rule was kept, so games 2, 4, 6 and so on of a match with a length have no
+swap. A swap in the first game of a pair gives both games the new table.
+
 ## Playing
 
 Press anywhere along your rail, **pull back and let go**. A pull that starts out on the paper aims
@@ -23,12 +30,16 @@ games, or Free play, which never ends. A first visit gets 2 games. On a worn tab
 to 9% of its distance, for the computer as for you, and on a polished one it doesn't. A match
 outlasts a reload, and stays with its tab.
 
+**Swap table** puts a newly printed table in place of this one, as often as you like, until the
+game's first shot is let go. The button is there only while a swap can be had.
+
 The **scorecard** opens at any time. It lists the finished games, and then each player's wins and
 total. Choose a game there to **replay** it, a shot at a time, with the buttons or the left and right
 arrows. Escape, Close replay or a reload returns to the game in play.
 
 Where a band crosses a token, the band thins to its exact line, a dot marks the token's center, and
-the value steps to the center's side. The closest calls are labeled "in" or "out".
+the value steps to the center's side. The closest calls are labeled "in" or "out". Each label has a
+stem to its own token's dot, and keeps clear of the other labels, the other tokens and the values.
 
 ## The rules
 
@@ -64,6 +75,15 @@ SPEC.md leaves these open, so they were decided here:
 - Free play keeps every game, at about 1.6 KB each. A browser has room for a few thousand, and then
   the page says that it can't save.
 
+### Swapping a table
+
+- It's still the same game, with the same number and the same player to start.
+- A shot that's being lined up is dropped, and the peg goes back to the middle of its rail. The
+  computer starts again, and plans for the new table.
+- The new table outlasts a reload, and is the one that the game's replay shows.
+- There's no swap once the first shot is taken, even if that peg is lost, nor during a replay, nor in
+  the second game of a pair. In Free play any game can be swapped, even after Same table again.
+
 ### What must always hold
 
 - In a match with a length, both games of a pair have the very same table, and each player starts one
@@ -71,6 +91,8 @@ SPEC.md leaves these open, so they were decided here:
 - A match is won exactly when, and by whom, its scorecard says. Each game counts once, and none is
   played after that.
 - A replay shows just what happened, ends on the scorecard's scores, and never changes the match.
+- A swap changes nothing but the tokens of a game that has had no shot.
+- A swap is never counted as a game, a win or a turn.
 
 ## What's proved
 
