@@ -94,6 +94,8 @@ pub fn Game.shoot(edit self, shot: Shot) -> Slide? {
   slide
 }
 
+pub fn Game.with_tokens(self, take tokens: List<Token>) -> Game { Game { ..self, tokens } }
+
 // The game as it'd be if its pegs stopped where these bodies are.
 pub fn Game.with_pegs_at(self, bodies: [Body]) -> Game {
   claim result.tokens == @tokens and result.first == @first

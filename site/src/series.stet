@@ -94,6 +94,34 @@ pub fn Series.next_game(edit self, take tokens: List<Token>) -> Bool {
   true
 }
 
+// The second game of a pair can't be swapped, since the first has been played on its table.
+pub fn Series.can_swap_table(self) -> Bool {
+  spec has_had_no_shot = every side: Side { @game.pegs_in_hand(side) == 5 }
+  claim result == (has_had_no_shot and (@length == :free or @game_number() % 2 == 1))
+
+  @game.pegs.is_empty() and (@length == :free or @earlier_games.size % 2 == 0)
+}
+
+pub fn Series.swap_table(edit self, take tokens: List<Token>) -> Bool {
+  claim result == old @can_swap_table()
+  claim if result { @game.tokens == old tokens } else { identical(self, old self) }
+
+  // Nothing changes but the tokens of a game that has had no shot.
+  claim identical(self, Series { ..old self, game: @game })
+  claim @game.first == old @game.first and @game.pegs == old @game.pegs
+  claim @game.shots == old @game.shots
+  claim @game.pegs.is_empty() or @game == old @game
+
+  // It's never counted as a game, a win or a turn, and never uses up the chance of another.
+  claim every is_counted: Bool { @scorecard(is_counted) == (old self).scorecard(is_counted) }
+  claim @game_number() == old @game_number() and @game.turn() == old @game.turn()
+  claim @can_swap_table() == result
+
+  if not @can_swap_table() { return false }
+  @game = @game.with_tokens(tokens)
+  true
+}
+
 // This has the game on the table only once it's over, and its count is too.
 pub fn Series.finished_games(self, is_counted: Bool) -> List<Game> {
   if is_counted and @game.turn() is none { @earlier_games + [@game] } else { @earlier_games }
