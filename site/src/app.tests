@@ -38,7 +38,8 @@ test "the rules can be read without the keys reaching the table" {
   tab.click("How to play")
   expect tab.texts(css("dialog .token.red")) == ["+3", "−2"]
   expect tab.texts(css("dialog .token.shared")) == ["+1"]
-  expect tab.texts(css("h3")) == ["Taking a shot", "Winning a match", "Scorecard and replays"]
+  expect tab.texts(css("h3"))
+    == ["Taking a shot", "Swapping the table", "Winning a match", "Scorecard and replays"]
   tab.press("right")
   expect tab.count(css(".guide")) == 0
   tab.click("Got it")
@@ -116,6 +117,31 @@ test "a match that has grown, and one that's won, fit every window too" {
   set_time_limit(120s)
   series = match_after(:two, [(-10, -27), (-27, each(-10, -9))], computer: Level.regular)
   expect_all_to_fit(open_series(series, is_touched: true))
+}
+
+test "Swap table fits every window, and the table stays put when it goes" {
+  set_time_limit(120s)
+  (games, is_touched) = each((1, false), (1, true), (2, true))
+  scores = [(-27, -27), (0, 0)][..games]
+  tab = open_series(
+    match_after(if games == 1 { :six } else { :free }, scores, 0, computer: Level.regular),
+    is_touched: is_touched,
+  )
+
+  expect tab.is_visible(if games == 1 { "Your shot" } else { "Computer’s shot" })
+  expect_all_to_fit(tab)
+  expect tab.is_visible("Swap table")
+  before = table_in_each_window(tab)
+  for key in ["right", "space"] { tab.press(key) }
+  wait(5s)
+  expect not tab.is_visible("Swap table") and table_in_each_window(tab) == before
+}
+
+fn table_in_each_window(tab: BrowserTab) -> List<BoundingBox> {
+  windows.map(((width, height)) => {
+    tab.resize(width, height)
+    tab.bounding_box(css("#table"))
+  })
 }
 
 test "a replay fits every window" {

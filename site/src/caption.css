@@ -27,3 +27,14 @@ span { color: var(--faint) }
   strong { font-size: 1.05rem }
   span { font-size: 0.85rem }
 }
+
+/* The first shot's advice is the longest, so where there's little room the button takes two lines. */
+footer.swappable { flex-wrap: nowrap }
+.swappable button { flex: none }
+
+@media (width < 30rem) or ((height < 32rem) and (orientation: landscape)) {
+  footer.swappable { column-gap: 0.4rem }
+  .swappable strong { font-size: 1.05rem }
+  .swappable span { font-size: 0.8rem }
+  footer.swappable button { width: min-content; padding: 0.3rem 0.5rem; font-size: 0.85rem; line-height: 1.15; white-space: normal }
+}

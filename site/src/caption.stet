@@ -4,7 +4,7 @@ import ./scene
 import ./words
 
 pub view Caption() {
-  <footer class.one-line={play.series.length != :free}>
+  <footer class.one-line={play.series.length != :free} class.swappable={play.can_swap_table}>
     <p role="status">
       if play.shooter is some(side) {
         <strong class={side.name}>{words.whose_shot(play.series, side)}</strong>
@@ -25,6 +25,7 @@ pub view Caption() {
         <strong>"Snap!"</strong>
       }
     </p>
+    if play.can_swap_table { <button on.click={play.swap_table()}>"Swap table"</button> }
     if play.phase is :finished { <WhatNext/> }
   </footer>
 }

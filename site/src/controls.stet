@@ -68,7 +68,7 @@ pub fn let_go() {
 
 pub fn cancel() { @grip = :idle(@lane) }
 
-// A grip belongs to one turn, whether that ends with a shot or with a new match.
+// A grip belongs to one turn, whether that ends with a shot, a swap or a new match.
 task start_each_turn_afresh {
   restart on play.game
 

@@ -44,6 +44,7 @@ pub view Help(on.close) {
       "“in” or “out”. A center that’s exactly on a band is out."
     </p>
     <Controls/>
+    <Swapping/>
     <Matches/>
     <footer><button class="primary" on.click={on.close()}>"Got it"</button></footer>
   </dialog.Dialog>
@@ -67,6 +68,15 @@ view Controls() {
     <span>"Hold Shift for finer steps"</span>
     <span><KeyCaps keys="space"/>"shoot"</span>
     <span><KeyCaps keys="escape"/>"cancel"</span>
+  </p>
+}
+
+view Swapping() {
+  <h3>"Swapping the table"</h3>
+  <p>
+    "Don’t like the table? Until a game’s first shot, Swap table prints a new one, as often as you "
+    "like. It’s still the same game. Outside Free play each table is played twice, and can only be "
+    "swapped before the first of those games."
   </p>
 }
 

@@ -10,6 +10,7 @@ pub var shot: Shot? = none
 
 task take_turn {
   run while play.is_computers_shot
+  restart on play.game  // A swapped table needs a plan of its own.
 
   side = play.shooter else panic("the computer is to shoot")
   level = play.series.computer else panic("the match has a computer")

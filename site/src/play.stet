@@ -43,6 +43,8 @@ pub live shooter: Side? = if @phase is :aiming and not playback.is_open {
 pub live is_computers_shot = @shooter is some(side) and @series.is_computer(side)
 pub live person_to_shoot: Side? = if @is_computers_shot { none } else { @shooter }
 
+pub live can_swap_table = @series.can_swap_table() and not playback.is_open
+
 // The scorecard follows this and not the phase, so that it isn't worked out again at each frame.
 live is_counted = @phase is :finished
 pub live scorecard = @series.scorecard(@is_counted)
@@ -70,6 +72,10 @@ pub fn rematch() {
 
 pub fn next_game(tokens: List<Token>) {
   if @is_counted and @series.next_game(tokens) { @phase = :aiming }
+}
+
+pub fn swap_table() {
+  if @can_swap_table { _ = @series.swap_table(new_table()) }
 }
 
 // The shot counts from the moment that it's taken, so reloading can't take it back.
