@@ -94,7 +94,7 @@ pub fn Game.shoot(edit self, shot: Shot) -> Slide? {
   slide
 }
 
-pub fn Game.with_tokens(self, take tokens: List<Token>) -> Game { Game { ..self, tokens } }
+pub fn Game.replace_tokens(edit self, take tokens: List<Token>) { @tokens = tokens }
 
 // The game as it'd be if its pegs stopped where these bodies are.
 pub fn Game.with_pegs_at(self, bodies: [Body]) -> Game {

@@ -118,7 +118,7 @@ pub fn Series.swap_table(edit self, take tokens: List<Token>) -> Bool {
   claim @can_swap_table() == result
 
   if not @can_swap_table() { return false }
-  @game = @game.with_tokens(tokens)
+  @game.replace_tokens(tokens)
   true
 }
 
