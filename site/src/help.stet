@@ -41,7 +41,7 @@ pub view Help(on.close) {
     </div>
     <p>
       "Where a band crosses a token, a dot marks its center, and the closest calls are labeled "
-      "“in” or “out”. A center that’s exactly on a band is out."
+      "“in” or “out”, on a stem from that dot. A center that’s exactly on a band is out."
     </p>
     <Controls/>
     <Swapping/>

@@ -5,6 +5,7 @@ import ./controls
 import ./frame { Frame }
 import ./game { pegs_each }
 import ./guide { Guide }
+import ./labels { place_labels }
 import ./launcher { Launcher }
 import ./opponent
 import ./pegs { Knocks, PegInPlay }
@@ -15,7 +16,7 @@ import ./rubber { Outline, RubberBand, Territory }
 import ./scenery { Scenery }
 import ./scene
 import ./side { Side }
-import ./tokens { PrintedToken, RaisedValue, Ruling }
+import ./tokens { PrintedToken, RaisedValue, Ruling, Tags }
 import ./words
 
 pub var framing = Frame.fitting(Window.size())
@@ -132,6 +133,7 @@ view Values() {
   for i, token in scene.game.tokens key i {
     if not scene.close_calls[i].is_empty() { <Ruling token={token} calls={scene.close_calls[i]}/> }
   }
+  <Tags labels={place_labels(scene.bands, scene.game.tokens)}/>
   for i, token in scene.game.tokens key i {
     <RaisedValue
       token={token}

@@ -1,7 +1,11 @@
 import test_tabs { becomes_true, css, wait }
 
-import ./helpers { at, exposed_corner, game_after, has_peg, open_game, pull_for, sample_game }
+import ./game { Game }
+import ./helpers {
+  at, exposed_corner, game_after, has_peg, open_game, pull_for, sample_game, shot_to,
+}
 import ./scoring { Token }
+import ./shot { Shot }
 
 with test_tabs
 
@@ -52,4 +56,30 @@ test "a close call shows the token's center, says in or out, and moves the value
   expect tab.attribute(css(".ruling:has(.pin)"), "transform") == "translate(-100.0,{y}.0)"
   expect tab.texts(css(".red > .tag")).join("") == tag
   expect tab.attribute(css(".value"), "transform") == "translate(-100.0,{value_at}.0)"
+}
+
+test "two neighbors on one band each have a label of their own, whichever way up the table is" {
+  tokens = [Token { center: at(-38, -125), value: 2 }, Token { center: at(38, -115), value: -3 }]
+  var game = Game(tokens, :red)
+  for place in [at(300, -120), at(-300, -120), at(0, 250)] {
+    _ = game.shoot(shot_to(:red, place))
+    _ = game.shoot(Shot { lane: 320, forward: 1200 })
+  }
+
+  expect game.survivors(:red).size == 3 and game.survivors(:blue).is_empty()
+  tab = open_game(game)
+  expect tab.texts(css(".score")) == ["−3", "0"]
+  for (stem, place, word) in [
+    ("-38.0,-125.0", "-76.0,-125.0", "out"), ("38.0,-115.0", "76.0,-115.0", "in"),
+  ] {
+    expect tab.texts(css("[transform='translate({place})'] > .tag")) == [word]
+    expect tab.count(css(".stem[points='{stem} {place}']")) == 1
+  }
+
+  for (width, height) in [(1280, 800), (320, 568)] {
+    tab.resize(width, height)
+    [out, inside] = tab.bounding_boxes(css(".tag rect")) else panic("there are two labels")
+    (prize, penalty) = (tab.bounding_box(css(".prize")), tab.bounding_box(css(".penalty")))
+    expect not out.overlaps(inside) and not out.overlaps(penalty) and not inside.overlaps(prize)
+  }
 }

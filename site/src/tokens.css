@@ -12,6 +12,8 @@ text { font-size: 22px; font-weight: 800; fill: var(--ink) }
 .casing { stroke: #fffaf0; stroke-width: 10 }
 .exact { stroke: var(--side); stroke-width: 2.5 }
 .pin { fill: var(--ink); stroke: #fffaf0; stroke-width: 2.5 }
+.stem-casing { stroke: #fffaf0; stroke-width: 5 }
+.stem { stroke: var(--ink); stroke-width: 2 }
 .tag rect { fill: #fffaf0; stroke: var(--side); stroke-width: 2 }
 .tag text { font-size: 20px; letter-spacing: 0; fill: var(--side-dark) }
 .inside rect { fill: var(--side) }

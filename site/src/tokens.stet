@@ -1,5 +1,6 @@
 // The prizes and penalties that are printed on the board.
-import ./close_call { CloseCall }
+import ./close_call { CloseCall, value_step }
+import ./labels { Label }
 import ./layout { token_radius }
 import ./paths
 import ./scoring { Fate, Token }
@@ -34,10 +35,9 @@ pub view PrintedToken(token: Token, fate: Fate, is_paying: Bool, is_value_moved:
   </g>
 }
 
-// A token's value again, to go over any peg or band that's hiding it. In a close call it steps off
-// the center, to the center's side of the band.
+// A token's value again, to go over any peg or band that's hiding it.
 pub view RaisedValue(token: Token, is_shared: Bool, calls: List<CloseCall>) {
-  step = if calls.is_empty() { Vector {} } else { calls[0].away * 22.0 }
+  step = value_step(calls)
 
   <g class="value" transform={paths.move_to(Vector.to(token.center) + step)} aria-hidden="true">
     <text class="raised upright" class.negative={token.value < 0} class.spoiled={is_shared}>
@@ -45,9 +45,6 @@ pub view RaisedValue(token: Token, is_shared: Bool, calls: List<CloseCall>) {
     </text>
   </g>
 }
-
-// A center that's nearer than this to a band is too close to judge by eye on a phone.
-const hair = 12.0
 
 // Where a band crosses a token, this draws the band's exact line and a pin in the center.
 pub view Ruling(token: Token, calls: List<CloseCall>) {
@@ -57,20 +54,25 @@ pub view Ruling(token: Token, calls: List<CloseCall>) {
       <g class={call.side.name}><path class="casing" d={line}/><path class="exact" d={line}/></g>
     }
     <circle class="pin" r="4"/>
-    for call in calls {
-      if call.nearest.length() < hair { <Tag call={call}/> }
-    }
   </g>
 }
 
-// It sits on the band, at the token's rim.
-view Tag(call: CloseCall) {
-  <g class={call.side.name} transform={paths.move_to(call.nearest + call.along * 38.0)}>
-    <g class="tag upright" class.inside={call.is_inside}>
-      <rect x="-22" y="-12" width="44" height="24" rx="12"/>
-      <text>
-        if call.is_inside { "in" } else { "out" }
-      </text>
+// Each has a stem to its own token's pin. The stems go first, so that none crosses over a label.
+pub view Tags(labels: List<Label>) {
+  for i, label in labels key i {
+    stem = paths.points([Vector.to(label.center), label.place])
+    <polyline class="stem-casing" points={stem}/>
+    <polyline class="stem" points={stem}/>
+    <circle class="pin" cx={label.center.x} cy={label.center.y} r="4"/>
+  }
+  for i, label in labels key i {
+    <g class={label.side.name} transform={paths.move_to(label.place)}>
+      <g class="tag upright" class.inside={label.is_inside}>
+        <rect x="-22" y="-12" width="44" height="24" rx="12"/>
+        <text>
+          if label.is_inside { "in" } else { "out" }
+        </text>
+      </g>
     </g>
-  </g>
+  }
 }
