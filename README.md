@@ -127,6 +127,10 @@ Finding a band is proved to end without a panic. The other proofs are about call
   tokens, Red starts the first and Blue the second, and no game follows the one that won the match.
   The opponent, the surface and the length are kept. That each pair's table is a fresh one is only
   tested.
+- **A swap** (series.stet) is allowed exactly when both players still have five pegs in hand and the
+  game isn't the second of a pair. It gives the game the tokens that it's handed, and changes nothing
+  else: not the scorecard, the game's number or whose turn it is. One that's refused changes nothing.
+  That the page hands it a fresh table, and offers none during a replay, is only tested.
 - **The scorecard** (series.stet, scorecard.stet) has each finished game once, in order, with its
   starter and its scores. A player's wins are their earlier ones and the games in which they scored
   more, and their total is the sum of their scores. It has the game on the table, and the match has a
@@ -141,6 +145,9 @@ Finding a band is proved to end without a panic. The other proofs are about call
   after that shot. A step forward gives that shot's slide, and the tenth ends on the game that was
   scored. For a game that's read from a save, that its shots lead to its pegs is checked each time
   its replay is offered.
+- **The labels** (labels.stet) say "in" just when that band encloses that token's center, and any two
+  are at least a label's width apart. That every closest call gets one, and that they're drawn at
+  that size and in those places, is only tested.
 - **A new table** (layout.stet) has 24 tokens, each with a twin straight across the middle. A
   polished table (surface.stet) leaves a shot exactly as it was aimed.
 
@@ -156,8 +163,11 @@ Finding a band is proved to end without a panic. The other proofs are about call
 - That a slide is shown to its very end.
 - That the page's replay matches the slide as it was played, frame for frame, that nobody shoots while
   it's open, and that it leaves the match alone. It works on its own copy of the game.
-- Which tokens are close calls, and where their marks go. That "in" and "out" agree with the scoring
-  is proved.
+- That a swap drops an aim, makes the computer plan again, outlasts a reload and shows in the replay,
+  and that the table stays put as the button comes and goes.
+- Which tokens are close calls, and where their marks go. In generated games, and where both bands
+  cross the most crowded tokens, each label is nearer to its own token than to any other, and covers
+  no other token and no value.
 - All that the page draws and says, since no proof reaches a view. The final scores, receipts and
   verdict are read back on twenty generated games and compared with a separate model, and four more
   games are followed through each step of the count.
@@ -177,7 +187,7 @@ It's all in site/src.
 |-|-|
 | Rules, with no vars or views | point, side, band, scoring, slide, game, scorecard, series, replay, phase |
 | Their longer proofs | band_proofs, slide_proofs |
-| Other plain functions | vector, shot, surface, pull, layout, computer, snap, close_call, frame, paths, words |
+| Other plain functions | vector, shot, surface, pull, layout, computer, snap, close_call, labels, frame, paths, words |
 | State and timing | play, playback, scene, controls, keys, opponent, motion, slide_show, sound |
 | Ports, which tests replace | seeds, speaker |
 | Views | app, scoreboard, caption, replay_bar, scoresheet, setup, help, and tabletop with the drawings that it imports |
