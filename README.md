@@ -96,60 +96,59 @@ SPEC.md leaves these open, so they were decided here:
 
 ## What's proved
 
-Finding a band is proved to end without a panic. The other proofs are about calls that return.
+The proofs are about the rules, and not the page that runs them. That the page hands each rule the
+right game, at the right time, and shows its answer, is only tested. So is keeping a match from one
+visit to the next, where [REVIEWS.md](REVIEWS.md) has an open bug. Finding a band is proved to end
+without a panic, and the other rules are proved for calls that return.
 
-- **The band** (band.stet) encloses a center if and only if there's a peg beyond that center in
-  every direction. That settles every center: the middle of a square of four pegs is inside, and one
-  that's exactly on the band isn't. With fewer than three pegs it encloses nothing. Its outline is a
-  closed loop from peg to peg that goes round once, with no peg outside it and no corner partway
-  along a side. The claims about the outline share `turn` and `progress` with the code, which are
-  short formulas for which side of a line a point is on and how far along it is. The claim about
-  what's enclosed shares nothing.
-- **The score** (scoring.stet, game.stet) is the sum of the whole values of the tokens that this
-  player's surviving pegs surround and the other's don't. It's 0 with fewer than three survivors.
-  The higher score leads.
-- **The game** (game.stet) starts with five pegs each, alternates turns, and takes no shot after the
+- **A band** (band.stet) encloses a token's center exactly when there's a peg beyond that center in
+  every direction. So a center that's on the band is out, and fewer than three pegs enclose nothing.
+  The outline goes once round from peg to peg, with no peg outside it and no corner partway along a
+  side. The claims about the outline trust two short formulas in the code, `turn` and `progress`. The
+  claim about what's enclosed doesn't.
+- **A score** (scoring.stet, game.stet) is the sum of the whole values of the tokens that this
+  player's surviving pegs surround and the other's don't. The higher score leads.
+- **A game** (game.stet) starts with five pegs each, alternates turns, and takes no shot after the
   tenth. Each new peg is its shooter's, and a lost peg never comes back.
-- **A shot** (game.stet, slide.stet) leaves each peg at the point nearest to where its slide ends,
-  and loses just those that the slide shows as fallen. A peg that's in none of the slide's knocks
-  never stirs, and is neither moved nor lost. That the new peg sets off from its shooter's rail as it
-  was sent, and that a knock is between pegs that really touch, are only tested.
-- **During a slide** (phase.stet), each band goes around just those of its pegs that are on the
-  board at that moment, and the score is what those bands would get. At the slide's end, they're the
-  very ones that are then scored.
+- **A shot** (game.stet, slide.stet) leaves each peg where its slide ends, to the nearest whole unit,
+  and loses just those that fall in that slide. A peg on the table that isn't knocked is neither moved
+  nor lost. The slide itself is only tested: that the peg goes where it was sent, that pegs knock just
+  when they touch, and that a peg falls only when it's off the paper.
+- **During a slide** (phase.stet), each band goes around just those of its pegs that are on the board
+  at that moment, and the running score is what those bands would get. The slide ends on the very
+  bands that are then scored.
 - **The final count** (scoring.stet, phase.stet) lists each token that's inside exactly one band,
-  once, and no other. The score at each step is that of the tokens so far, so it starts at 0 and
-  ends on the game's score. A receipt has the prizes and the penalties among those tokens, and they
-  add up to that score. There's a winner only once the count is over, and it's the higher score.
-  That the page takes every step, in order, is only tested.
-- **The match** (series.stet) goes on to its next game just when this one is over and nobody has won
-  the match, and the other player then starts. With a length, both games of a pair have the same
-  tokens, Red starts the first and Blue the second, and no game follows the one that won the match.
-  The opponent, the surface and the length are kept. That each pair's table is a fresh one is only
-  tested.
+  once, and no other. It starts at 0, adds one token at each step, and ends on the game's score. A
+  receipt's prizes and penalties are those of the tokens so far, and add up to that score. The higher
+  score wins, but only once the count is over.
+- **A match** (series.stet) can go on to its next game exactly when this one is over and nobody has
+  won the match. The other player then starts, and the opponent, surface and length stay the same.
+  Outside Free play, both games of a pair have the same tokens, Red starts the first and Blue the
+  second, and no game follows the one that won the match. That each pair gets a fresh table, and that
+  Rematch keeps your choices, are only tested.
 - **A swap** (series.stet) is allowed exactly when both players still have five pegs in hand and the
-  game isn't the second of a pair. It gives the game the tokens that it's handed, and changes nothing
-  else: not the scorecard, the game's number or whose turn it is. One that's refused changes nothing.
-  That the page hands it a fresh table, and offers none during a replay, is only tested.
-- **The scorecard** (series.stet, scorecard.stet) has each finished game once, in order, with its
-  starter and its scores. A player's wins are their earlier ones and the games in which they scored
-  more, and their total is the sum of their scores. It has the game on the table, and the match has a
-  winner, only once the page says that the count is over. That the page says so at the right time is
-  only tested.
-- **The winner** (scorecard.stet) wins on wins exactly when they lead by more than the games left, and
-  on points exactly when none are left, wins are level and their total is higher. The match grows by
-  two just when its last game leaves both level. Nobody loses a match in which they won more games,
-  no match is left with neither a winner nor a game to play, and Free play has no winner.
-- **A replay** (replay.stet) exists for each game that was played from its first shot to its tenth
-  with its shots kept. It opens on the empty table, and each step is the very table that was there
-  after that shot. A step forward gives that shot's slide, and the tenth ends on the game that was
-  scored. For a game that's read from a save, that its shots lead to its pegs is checked each time
-  its replay is offered.
-- **The labels** (labels.stet) say "in" just when that band encloses that token's center, and any two
-  are at least a label's width apart. That every closest call gets one, and that they're drawn at
-  that size and in those places, is only tested.
-- **A new table** (layout.stet) has 24 tokens, each with a twin straight across the middle. A
-  polished table (surface.stet) leaves a shot exactly as it was aimed.
+  game isn't the second of a pair. It changes the tokens and nothing else: not the scorecard, the
+  game's number or whose turn it is. One that's refused changes nothing. That the new tokens are a
+  fresh table, and that there's no swap during a replay, are only tested.
+- **The scorecard** (series.stet, scorecard.stet) has each finished game once, in order, with who
+  started and both scores. A player's wins are the games in which they scored more, plus any that came
+  with an older save, and their total is the sum of their scores. The latest game isn't listed, and
+  can't decide the match, until its count is over.
+- **A match's winner** (scorecard.stet) is whoever leads by more wins than there are games left. If
+  wins are level after the last game, it's whoever has the higher total. If those are level too, and
+  only then, the match grows by two games. Nobody loses a match in which they won more games, no match
+  is left with neither a winner nor a game to play, and Free play has no winner.
+- **A replay** (replay.stet) opens on the empty table, and takes the game's shots again. Each step
+  gives that shot's slide and the table that it left, and the tenth ends on the game that was scored.
+  A finished game has a replay exactly when its kept shots lead to its pegs, which is checked each
+  time that one is offered. That every game played on this page passes that check is proved for a game
+  by itself, and only tested within a match.
+- **A label** (labels.stet) says "in" exactly when that band encloses that token's center, and any
+  two labels are at least a label's width apart. That every closest call gets one, and that it's
+  plainly by its own token, are only tested.
+- **A new table** (layout.stet) has 24 tokens, each with a twin of the same value straight across the
+  middle.
+- **A polished table** (surface.stet) leaves a shot exactly as it was aimed.
 
 ## What's only tested
 
