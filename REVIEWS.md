@@ -55,3 +55,69 @@ leaving and going Back once is fine.
   took under a second. With the browser's storage full, the page says that it couldn't save.
 
 Other browsers, a real phone and the sound weren't tried.
+
+## 2027-01-08, a second review, of commit 9a0f9a1
+
+This one looked where the first didn't. It found two small bugs, both in what's drawn, and neither
+changes a score. The code is as it was, so the bug with Back is still open, and is worse than either.
+
+### Bug: the warning that it can't save hides Next game, and its Dismiss can't be seen
+
+**Input.** In Chromium, block sites from saving data, open the built site, and play game 1 out. The
+window can be 1280 by 800 or 390 by 664. Full storage, which README.md says that a long Free play
+leads to, does the same.
+
+**The right answer.** The page says that it can't save, the warning has a button that can be read, and
+it's plain how to go on. README.md says that nothing overlaps.
+
+**What it did.** The warning stays over the line under the table, and hides the verdict and Next game.
+On the phone it hides Swap table too. Its Dismiss is cream on off-white and all but invisible, with the
+browser in light or dark mode, so the game looks stuck. Pressing that blank spot does clear it, and
+scrolling the page down uncovers the line.
+
+### Bug: a token's value can step to the wrong side of a band
+
+**Input.** Places are measured from the middle of the board, as in the ticket's case 7.
+
+1. A narrow band. Red's pegs are at (300, 0), (−300, −30) and (−300, 30), and a +5 is at (180, 0).
+2. Two bands over one token, from a game against the Shark. Red's pegs are at (−408, 123),
+   (−302, −325), (−61, −247), (0, 188) and (−352, 334). Blue's are at (−337, −274), (335, −320),
+   (174, 272) and (−307, 278). A −4 is at (−339, −125).
+
+**The right answer.** README.md says that where a band crosses a token, "the value steps to the
+center's side". So the +5 is written inside Red's band, and the −4 inside Red's and outside Blue's.
+
+**What it did.** The "+5" is at (179, 22), wholly outside the band that scores it. The "−4" is at
+(−318, −120), inside both bands, where it would count for nobody, though Red is charged for it. The
+dots, labels and scores are right, so the marks contradict each other. At the end of 307 games, 65 had
+a value whose middle was on the wrong side of a band, and in 20 it was 10 units or more over.
+
+### For the owner to decide
+
+- **Enter twice on New match wipes the match.** The first press opens the dialog, and the second starts
+  a new match. Game 3 of 4 and its scorecard were gone for good. The dialog doesn't say that they will be.
+- **A match can't be had back in a new tab,** as README.md says, so closing its tab drops even a long
+  Free play. The page itself never says so. A save that's cut short also gives a new match with no word.
+- **With forced colors,** as in Windows' high contrast, the dots for pegs in hand vanish, and nothing
+  else shows how many shots are left.
+
+### What was tried, and held
+
+All of it was on the released site, in Chromium.
+
+- **307 whole games by mouse and touch,** with a friend and two computers, on both surfaces, in four
+  windows, and with reloads in mid-slide. The scores, receipts, wins and totals matched a separate
+  model. About 2,300 shots went where they were pulled, within the drift, and ended where a simulation
+  in small steps did. Half of them moved another peg.
+- **A long scorecard:** swipes, the wheel and Tab each got through 120 games. Of 307, 16 replays from
+  all along the list ended on their own scores, and left the save alone.
+- **An older page's own saves,** made by a build of e6acaae before, during and after a game, kept their
+  games and wins.
+- **Interruptions:** a match that ends behind each dialog, keys inside dialogs, a dialog over a replay,
+  turning the phone during a pull and a slide, going to another tab, and a pull with all text selected.
+- **Sound:** the browser's audio runs from the first shot, by mouse or touch, even if the first key was
+  Shift or Escape. Nobody listened to it.
+- **Slow and still:** with the processor slowed six times, the Shark held the page up for 0.2 seconds
+  at most. With reduced motion, the winner's banner still leaves.
+
+Other browsers, a real phone and a screen reader weren't tried.
