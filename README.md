@@ -12,13 +12,6 @@ tried only in Chromium. Running it needs Node 22.15 or later, and its tests need
     stet prove          # proves the claims
     stet release        # writes the site to site/dist
 
-## A question for the owner
-
-**Should there be a swap in the second game of a pair?** The ticket offers Swap table before any
-game's first shot. But both games of a pair must have the very same table, and by then the first has
-been played on it. That rule was kept, so games 2, 4, 6 and so on of a match with a length have no
-swap. A swap in the first game of a pair gives both games the new table.
-
 ## Playing
 
 Press anywhere along your rail, **pull back and let go**. A pull that starts out on the paper aims
@@ -82,7 +75,8 @@ SPEC.md leaves these open, so they were decided here:
   computer starts again, and plans for the new table.
 - The new table outlasts a reload, and is the one that the game's replay shows.
 - There's no swap once the first shot is taken, even if that peg is lost, nor during a replay, nor in
-  the second game of a pair. In Free play any game can be swapped, even after Same table again.
+  the second game of a pair. A swap in a pair's first game gives both games the new table. In Free
+  play any game can be swapped, even after Same table again.
 
 ### What must always hold
 
