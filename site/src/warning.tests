@@ -1,0 +1,29 @@
+import test_tabs { css, role, wait }
+
+import ./helpers { match_after, open_series, ring_quarter }
+
+with test_tabs
+
+test "with storage full, the warning, the verdict and Next game can all be seen at once" {
+  set_time_limit(120s)
+  series = match_after(:two, [(5, 0)], last_shots: 9)
+  tab = open_series(series)
+  tab.set_storage_full(true)
+  ring_quarter(tab, series.game, 9)
+  wait(10s)
+  for (width, height) in [(1280, 800), (390, 664), (320, 568), (568, 280)] {
+    tab.resize(width, height)
+    boxes = [role(:alert), css("strong", text: "Red wins by 5"), "Next game"].map(
+      target => tab.bounding_box(target)
+    )
+    for i, box in boxes {
+      expect (width, height, boxes[..i].filter(other => box.overlaps(other))) == (width, height, [])
+      expect 0.0 <= box.y <= F64(height) - box.height
+    }
+  }
+
+  tab.click("Next game")
+  expect tab.is_visible("Game 2 of 2") and tab.has_text(role(:alert), "couldn't be saved")
+  tab.click("Dismiss")
+  expect tab.count(role(:alert)) == 0
+}
