@@ -5,6 +5,7 @@ import ./helpers {
   free_play, game_after, match_after, open_game, open_replay, open_series, sample_game,
   sample_tokens, ten_places,
 }
+import ./scorecard { Length }
 import ./scoring { Token }
 import ./side { Side }
 import ./side
@@ -73,13 +74,15 @@ const windows = [
   (700, 512), (820, 1100), (991, 700), (992, 700), (1280, 800),
 ]
 
+const parts = "h1, .which-game, button:not([role=alert] *), small, #table, footer p, [role=alert]"
+
 fn expect_all_to_fit(tab: BrowserTab) {
   for (width, height) in windows {
     tab.resize(width, height)
     expect (width, height, tab.overflows_horizontally(css(".player, .title, footer")))
       == (width, height, false)
     for scores in [".player", ".who b, .hand, .wins, .score"] {
-      boxes = tab.bounding_boxes(css("h1, .which-game, button, small, #table, footer p, {scores}"))
+      boxes = tab.bounding_boxes(css("{parts}, {scores}"))
       for i, box in boxes {
         expect (width, height, boxes[..i].filter(other => box.overlaps(other)))
           == (width, height, [])
@@ -152,6 +155,23 @@ test "a replay fits every window" {
   for _ in 0..10 { tab.press("right") }
   wait(3s)
   expect tab.is_visible("Shot 10 of 10, by Computer")
+  expect_all_to_fit(tab)
+}
+
+test "the warning that it can't save covers nothing, in any window or at any stage" {
+  set_time_limit(120s)
+  (length, games, shots, buttons) = each(
+    (Length.six, 1, 0, "Swap table"),
+    (Length.free, 1, 10, "Mute"),
+    (Length.two, 2, 10, "Mute"),
+    (Length.two, 1, 10, "Next game,Scorecard,Replay game 1"),
+  )
+
+  series = match_after(length, [(-10, -27), (-27, -9)][..games], shots, computer: Level.regular)
+  tab = open_series(series, is_touched: true)
+  tab.set_storage_full(true)
+  for button in buttons.split(',') { tab.click(button) }
+  expect tab.is_visible("Dismiss")
   expect_all_to_fit(tab)
 }
 
