@@ -49,11 +49,14 @@ h1 { font-size: 1.15rem }
 
 .tools { display: flex; grid-area: tools; gap: 0.25rem; align-items: center; justify-content: end }
 
+.middle { display: flex; flex-direction: column; grid-area: table; gap: 0.4rem }
+
 dialog { width: 38rem; border-color: #ffffff24; background: var(--sheet); color: var(--paper) }
 dialog h2 { font: 700 1.4rem var(--font-heading) }
 
-button:not(.primary, .ghost) { background: #ffffff1f; color: var(--paper) }
-button:not(.primary):hover { background: #ffffff33 }
+/* Stet's own notices are outside the room, and keep their own colors. */
+:where(.room) button:not(.primary, .ghost) { background: #ffffff1f; color: var(--paper) }
+:where(.room) button:not(.primary):hover { background: #ffffff33 }
 
 /* Where there's no room for its label, the scorecard's button is just an icon. */
 @media (width < 42rem) or (62rem <= width < 72rem) or (height < 32rem) {

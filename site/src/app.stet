@@ -15,6 +15,7 @@ import ./setup { Setup }
 import ./sound
 import ./speaker { Speaker, WebAudio }
 import ./tabletop { Tabletop }
+import ./warning { Warning }
 import ./words
 
 with Seeds = RandomSeeds {}, Speaker = WebAudio {}
@@ -40,7 +41,7 @@ view Page() {
     </header>
     <Scoreboard/>
     <Tools/>
-    <Tabletop/>
+    <div class="middle"><Warning/><Tabletop/></div>
     if playback.is_open { <ReplayBar/> } else { <Caption/> }
     if @open_dialog == Topic.setup { <Setup on.close={@open_dialog = none}/> }
     if @open_dialog == Topic.help { <Help on.close={@open_dialog = none}/> }

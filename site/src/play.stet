@@ -19,7 +19,8 @@ import ./sound
 import ./surface { Surface }
 
 // Each tab has its own series, which outlasts a reload.
-live saved = storage.slot<Series?>("series", none, area: :session)
+live saved = storage.slot<Series?>("series", none, area: :session, shows_notice: false)
+pub live is_unsaved = @saved.has_failed
 
 pub var series = @saved.value else Series(new_table(), Level.regular, :worn, :two)
 pub var phase = Phase.resting(@series.game)

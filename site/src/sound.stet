@@ -4,8 +4,9 @@ import storage
 import ./slide { Incident }
 import ./speaker { Speaker, Tone }
 
-live muting = storage.slot("muted", false)
+live muting = storage.slot("muted", false, shows_notice: false)
 pub live is_muted = @muting.value
+pub live is_unsaved = @muting.has_failed
 
 pub fn toggle() { @muting.set(not @is_muted) }
 

@@ -1,6 +1,6 @@
 .stage {
   display: grid;
-  grid-area: table;
+  flex: 1;
   place-items: center;
   container-type: size;
 }

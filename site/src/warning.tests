@@ -27,3 +27,17 @@ test "with storage full, the warning, the verdict and Next game can all be seen 
   tab.click("Dismiss")
   expect tab.count(role(:alert)) == 0
 }
+
+test "the warning goes once a save works, and one that's dismissed waits for a fresh failure" {
+  tab = open_series(match_after(:two, [(0, 0)], last_shots: 0))
+  for (is_full, button, warnings) in [
+    (true, "Swap table", 1), (false, "Swap table", 0), (true, "Swap table", 1),
+    (true, "Dismiss", 0), (true, "Swap table", 0), (false, "Swap table", 0),
+    (true, "Mute", 1), (true, "Dismiss", 0), (true, "Swap table", 1),
+  ] {
+    tab.set_storage_full(is_full)
+    tab.click(button)
+    wait(1s)
+    expect (button, tab.count(role(:alert))) == (button, warnings)
+  }
+}

@@ -1,0 +1,19 @@
+// The warning that the page can't save. It takes room from the table, so that it covers nothing.
+import ./play
+import ./sound
+
+// One that's dismissed comes back only when saving fails afresh.
+pub view Warning() {
+  if play.is_unsaved or sound.is_unsaved { <Unsaved key={play.is_unsaved}/> }
+}
+
+view Unsaved() {
+  var is_dismissed = false
+
+  if not @is_dismissed {
+    <div role="alert">
+      <p>"Your changes couldn't be saved on this device."</p>
+      <button on.click={@is_dismissed = true}>"Dismiss"</button>
+    </div>
+  }
+}
