@@ -1,7 +1,7 @@
 #!/usr/bin/env node
 // Going Back to an earlier visit gives the match as it was last left.
 import assert from "node:assert/strict"
-import { serve, withBrowser } from "./lib/chromium.mjs"
+import { expectSoon, serve, withBrowser } from "./lib/chromium.mjs"
 import { look, shoot, startMatch } from "./lib/game.mjs"
 
 const site = await serve(process.env.SITE)
@@ -28,7 +28,7 @@ async function goBackTwice(browser, between, isReloaded) {
   await tab.go(-1)
   assert.ok(await tab.go(-1), "the first visit should have been in the back/forward cache")
   if (isReloaded) await tab.reload()
-  assert.deepEqual(await look(tab), left)
+  await expectSoon(() => look(tab), left)
   for (const words of ["Scorecard", "Replay game 1", "Close replay"]) await tab.click(words)
 
   await shoot(tab)

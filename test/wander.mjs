@@ -2,7 +2,7 @@
 // Tabs are played in, left, returned to and duplicated at random. Whenever one shows the game, it
 // has to show the match as that tab last left it. To try other walks, pass their seeds.
 import assert from "node:assert/strict"
-import { serve, withBrowser } from "./lib/chromium.mjs"
+import { expectSoon, serve, withBrowser } from "./lib/chromium.mjs"
 import { look, shoot, startMatch } from "./lib/game.mjs"
 
 const site = await serve(process.env.SITE)
@@ -52,7 +52,7 @@ async function wander(browser, seed) {
     const step = pick([play, play, play, travel, travel, travel, leave, leave, reload, duplicate])
     steps.push(`${step.name} ${[...lastLeft.keys()].indexOf(tab)}`)
     await step(tab)
-    assert.deepEqual(await look(tab), lastLeft.get(tab), `the match is another after: ${steps.join(", ")}`)
+    await expectSoon(() => look(tab), lastLeft.get(tab), `the match is another after: ${steps.join(", ")}`)
   }
 }
 

@@ -175,6 +175,16 @@ test "the warning that it can't save covers nothing, in any window or at any sta
   expect_all_to_fit(tab)
 }
 
+test "the refusal to play on from an old match fits every window" {
+  set_time_limit(120s)
+  tab = open_series(match_after(:two, [(-27, -27)], computer: Level.regular), is_touched: true)
+  tab.set_storage_full(true)
+  tab.click("Next game")
+  tab.reload()
+  expect tab.is_visible("This match can’t go on")
+  expect_all_to_fit(tab)
+}
+
 test "each dialog fits every window" {
   set_time_limit(120s)
   series = match_after(:two, [(-10, -27), (-27, -10), (-27, -20)], computer: Level.regular)

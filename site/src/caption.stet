@@ -1,4 +1,5 @@
 // The line under the table, which says what's happening.
+import ./keeping
 import ./play
 import ./scene
 import ./words
@@ -6,7 +7,10 @@ import ./words
 pub view Caption() {
   <footer class.one-line={play.series.length != :free} class.swappable={play.can_swap_table}>
     <p role="status">
-      if play.shooter is some(side) {
+      if keeping.standing == :behind {
+        <strong>"This match can’t go on"</strong>
+        <span>"The latest play wasn’t saved, so this is out of date. Choose New match."</span>
+      } else if play.shooter is some(side) {
         <strong class={side.name}>{words.whose_shot(play.series, side)}</strong>
         <span>
           if play.is_computers_shot {
@@ -26,7 +30,7 @@ pub view Caption() {
       }
     </p>
     if play.can_swap_table { <button on.click={play.swap_table()}>"Swap table"</button> }
-    if play.phase is :finished { <WhatNext/> }
+    if play.phase is :finished and keeping.standing == :current { <WhatNext/> }
   </footer>
 }
 

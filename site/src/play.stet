@@ -1,8 +1,8 @@
 // The game that's in play, and how far the page has got in showing it.
 import random
-import storage
 
 import ./computer { Level }
+import ./keeping
 import ./layout { print_tokens }
 import ./motion { animate }
 import ./phase { Phase }
@@ -18,11 +18,7 @@ import ./snap
 import ./sound
 import ./surface { Surface }
 
-// Each tab has its own series, which outlasts a reload.
-live saved = storage.slot<Series?>("series", none, area: :session, shows_notice: false)
-pub live is_unsaved = @saved.has_failed
-
-pub var series = @saved.value else Series(new_table(), Level.regular, :worn, :two)
+pub var series = keeping.last_saved else Series(new_table(), Level.regular, :worn, :two)
 pub var phase = Phase.resting(@series.game)
 
 pub live game = @series.game
@@ -34,17 +30,16 @@ tested claim match @phase {
   else => @game.turn() is none
 }
 
+// Nobody plays during a replay, or on from a match that the tab has since got further with.
+live can_play = keeping.standing == :current and not playback.is_open
+
 // Whoever may shoot right now.
-pub live shooter: Side? = if @phase is :aiming and not playback.is_open {
-  @game.turn()
-} else {
-  none
-}
+pub live shooter: Side? = if @phase is :aiming and @can_play { @game.turn() } else { none }
 
 pub live is_computers_shot = @shooter is some(side) and @series.is_computer(side)
 pub live person_to_shoot: Side? = if @is_computers_shot { none } else { @shooter }
 
-pub live can_swap_table = @series.can_swap_table() and not playback.is_open
+pub live can_swap_table = @series.can_swap_table() and @can_play
 
 // The scorecard follows this and not the phase, so that it isn't worked out again at each frame.
 live is_counted = @phase is :finished
@@ -53,18 +48,31 @@ pub live finished_games = @series.finished_games(@is_counted)
 pub live victory = @series.victory(@is_counted)
 
 task save {
+  run while keeping.standing == :current
   restart on @series
 
-  @saved.set(@series)
+  keeping.save(@series)
+}
+
+task follow_visits {
+  loop {
+    if keeping.catch_up() is some(newer) { take_up(newer) }
+    await Window.wait_for(["pageshow", "storage"])
+  }
+}
+
+fn take_up(take other: Series) {
+  shoot.stop()
+  playback.close()
+  @series = other
+  @phase = Phase.resting(@series.game)
 }
 
 pub fn new_table() -> List<Token> { print_tokens(Seeds.next()) }
 
 pub fn start_series(computer: Level?, surface: Surface, length: Length) {
-  shoot.stop()
-  playback.close()
-  @series = Series(new_table(), computer, surface, length)
-  @phase = :aiming
+  keeping.start_afresh()
+  take_up(Series(new_table(), computer, surface, length))
 }
 
 pub fn rematch() {
@@ -72,7 +80,7 @@ pub fn rematch() {
 }
 
 pub fn next_game(tokens: List<Token>) {
-  if @is_counted and @series.next_game(tokens) { @phase = :aiming }
+  if @can_play and @is_counted and @series.next_game(tokens) { @phase = :aiming }
 }
 
 pub fn swap_table() {
@@ -83,7 +91,7 @@ pub fn swap_table() {
 pub action shoot(aimed: Shot) {
   skip if running
 
-  if playback.is_open { return }
+  if not @can_play { return }
   var rng = random.new(Seeds.next())
   shot = @series.surface.disturb(aimed, edit rng)
   slide = @series.shoot(shot) else panic("nobody aims after the last shot")

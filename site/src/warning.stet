@@ -1,10 +1,10 @@
 // The warning that the page can't save. It takes room from the table, so that it covers nothing.
-import ./play
+import ./keeping
 import ./sound
 
 // One that's dismissed comes back only when saving fails afresh.
 pub view Warning() {
-  if play.is_unsaved or sound.is_unsaved { <Unsaved key={play.is_unsaved}/> }
+  if keeping.has_failed or sound.is_unsaved { <Unsaved key={keeping.has_failed}/> }
 }
 
 view Unsaved() {

@@ -1,11 +1,13 @@
 // Drives an ordinary Chromium. Unlike a page test's tab, it has the back/forward cache, and gives
 // each site's visits processes of their own.
+import assert from "node:assert/strict"
 import { spawn } from "node:child_process"
 import { mkdtempSync, readFileSync, rmSync } from "node:fs"
 import { createServer } from "node:http"
 import { tmpdir } from "node:os"
 import { extname, join } from "node:path"
 import { setTimeout as sleep } from "node:timers/promises"
+import { isDeepStrictEqual } from "node:util"
 
 const types = { ".html": "text/html", ".js": "text/javascript", ".css": "text/css", ".svg": "image/svg+xml" }
 
@@ -52,13 +54,19 @@ export async function withBrowser(work) {
 }
 
 // Asks again until the answer is truthy. A page that's between documents can't answer at all.
-export async function until(what, ask) {
-  for (const deadline = Date.now() + 30_000; Date.now() < deadline; await sleep(20)) {
+export async function until(what, ask, patience = 30_000) {
+  for (const deadline = Date.now() + patience; Date.now() < deadline; await sleep(20)) {
     const answer = await ask().catch(() => false)
     if (answer) return answer
   }
 
   throw new Error(`gave up waiting for ${what}`)
+}
+
+// A write to local storage takes a moment to reach another process, and longer behind large ones.
+export async function expectSoon(ask, expected, message) {
+  await until("the answer", async () => isDeepStrictEqual(await ask(), expected), 10_000).catch(() => {})
+  assert.deepEqual(await ask(), expected, message)
 }
 
 class Browser {
@@ -158,13 +166,13 @@ class Tab {
     }, words))
   }
 
-  // Leaves no room in "sessionStorage" or "localStorage".
+  // Leaves no room in "sessionStorage" or "localStorage". Each piece is written once, since other
+  // processes hear of a later write only after all of these.
   fill(area) {
     return this.run(name => {
-      for (let size = 2 ** 23, filler = ""; size >= 1; size /= 2) {
+      for (let power = 22; power >= 0; power--) {
         try {
-          window[name].setItem("filler", filler + "x".repeat(size))
-          filler += "x".repeat(size)
+          window[name].setItem(String.fromCharCode(65 + power), "x".repeat(2 ** power - 1))
         } catch {}
       }
     }, area)
