@@ -1,5 +1,6 @@
 #!/usr/bin/env node
-// Returns to a match in the harder cases: with storage really full, and with two tabs of one id.
+// Returns to a match in the harder cases: with storage really full, with two tabs of one id, and after
+// a crash.
 import assert from "node:assert/strict"
 import { setTimeout as sleep } from "node:timers/promises"
 import { expectSoon, serve, withBrowser } from "./lib/chromium.mjs"
@@ -68,6 +69,18 @@ const cases = {
     await shoot(tab)
     await twin.reload()
     assert.deepEqual([(await look(tab)).shots, (await look(twin)).shots], [1, 2])
+  },
+
+  async "what's played after a crash reaches a visit from before it"(browser) {
+    const tab = await secondVisit(browser)
+    for (let i = 0; i < 2; i++) {
+      await tab.crash()
+      await shoot(tab)
+    }
+
+    const left = await look(tab)
+    assert.ok(await tab.go(-2))
+    await expectSoon(() => look(tab), left)
   },
 
   async "the computer's old plan is dropped with the old match"(browser) {

@@ -79,7 +79,7 @@ class Browser {
     output.setEncoding("utf8").on("data", text => {
       const messages = (unread + text).split("\0")
       unread = messages.pop()
-      for (const message of messages.map(each => JSON.parse(each))) this.#replies.get(message.id)?.(message)
+      for (const message of messages.map(each => JSON.parse(each))) this.#replies.get(message.id ?? message.method)?.(message)
     })
   }
 
@@ -91,6 +91,8 @@ class Browser {
       this.#replies.set(id, ({ result, error }) => error ? reject(new Error(`${method}: ${error.message}`)) : resolve(result))
     })
   }
+
+  next(event) { return new Promise(resolve => this.#replies.set(event, resolve)) }
 
   async newTab() {
     return this.attach((await this.send("Target.createTarget", { url: "about:blank", newWindow: true })).targetId)
@@ -131,6 +133,14 @@ class Tab {
   async go(steps) {
     const { currentIndex, entries } = await this.history()
     return this.#arrive("Page.navigateToHistoryEntry", { entryId: entries[currentIndex + steps].id })
+  }
+
+  // Crashes the page's process, and then reloads it.
+  async crash() {
+    const crashed = this.browser.next("Inspector.targetCrashed")
+    this.send("Page.crash").catch(() => {})
+    await crashed
+    await this.send("Page.reload")
   }
 
   history() { return until("the history", () => this.send("Page.getNavigationHistory")) }
