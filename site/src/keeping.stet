@@ -43,6 +43,8 @@ pub fn catch_up() -> Series? {
     @shown_at = Clock.now().ms()
   }
 
+  this_tab.hold_id()
+
   // A tab that has an id has tried to save. If this visit didn't fail to, then another did.
   has_missed_a_change = this_tab.id() is not none and own_shelf.revision() is none and @is_saved
   var is_current = @standing != :behind and not has_missed_a_change
