@@ -71,6 +71,18 @@ const cases = {
     assert.deepEqual([(await look(tab)).shots, (await look(twin)).shots], [1, 2])
   },
 
+  async "a duplicate is told from its original just after a jump through the history"(browser) {
+    const tab = await secondVisit(browser)
+    await tab.go(-2)
+    await sleep(500)
+    const duplicate = await tab.duplicate(site.game)
+    const itsOwn = await look(duplicate)
+    await duplicate.enter(site.icon)
+    await shoot(tab)
+    await duplicate.enter(site.game)
+    assert.deepEqual(await look(duplicate), itsOwn)
+  },
+
   async "what's played after a crash reaches a visit from before it"(browser) {
     const tab = await secondVisit(browser)
     for (let i = 0; i < 2; i++) {

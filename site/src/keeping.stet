@@ -33,16 +33,20 @@ pub live has_failed = not @is_saved or not @is_spared
 var revision = own_shelf.revision() else 0
 var shown_at: Int? = none
 
-// Gives the tab's match if that's newer than this visit's. Call it whenever the page is shown, and
-// whenever storage changes, since another visit's last save can reach this one a moment late.
-pub fn catch_up() -> Series? {
-  if @shown_at is some(time) {
-    part_from_twin(time)
-  } else {
-    this_tab.arrive()
-    @shown_at = Clock.now().ms()
-  }
+pub fn note_arrival() {
+  this_tab.arrive()
+  @shown_at = Clock.now().ms()
+}
 
+// Only the first call counts, since a later one could come after another visit has begun.
+pub fn note_leaving() {
+  if @shown_at is not none { this_tab.leave() }
+  @shown_at = none
+}
+
+// Gives the tab's match if that's newer than this visit's.
+pub fn catch_up() -> Series? {
+  part_from_twin(try @shown_at)
   this_tab.hold_id()
 
   // A tab that has an id has tried to save. If this visit didn't fail to, then another did.
@@ -65,18 +69,10 @@ pub fn catch_up() -> Series? {
 pub fn start_afresh() { @standing = :current }
 
 pub fn save(series: Series) {
+  // A page can begin to leave and then stay, as it does for a download.
+  if @shown_at is none { note_arrival() }
   if @saved.value != series { @revision = max(@revision + 1, Clock.now().ms()) }
   write(series)
-}
-
-// In a jump from one visit straight to another, "pagehide" can come after the other has begun.
-// Some phones send nothing else, though.
-task note_leaving {
-  loop {
-    await Window.wait_for(["beforeunload", "pagehide"])
-    this_tab.leave()
-    @shown_at = none
-  }
 }
 
 // A tab that was duplicated while it showed another page shares its id. A change that's made while

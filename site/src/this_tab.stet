@@ -2,11 +2,11 @@
 //
 // A duplicated tab starts with a copy of its original's session storage, which says that the page
 // is showing, so it takes a new id. The page that follows a crash finds the same, and its tab's
-// earlier visits have to learn of that new id. So either names itself as the old id's heir, and an
-// original that's still there takes that back.
+// earlier visits have to learn of that new id. So either names itself as the old id's heir, which
+// counts only if that id's page never left. An original that's still showing disowns it.
 import page
 
-var is_first_showing = true
+var is_new_visit = true
 
 // It's none until the tab has tried to save.
 pub fn id() -> Text? { Storage.get(:session, "tab") }
@@ -16,31 +16,36 @@ pub fn take_new_id() {
   hold_id()
 }
 
-// While its page is showing, an id is its own heir.
-pub fn hold_id() { set_heir(id(), id()) }
+pub fn hold_id() {
+  note("showing", id(), "y")
+  note("heir", id(), none)
+}
 
 pub fn arrive() {
-  old_id = id()
-  if @is_first_showing and Storage.get(:session, "showing") == "y" {
+  var known = id()
+  if @is_new_visit and Storage.get(:session, "showing") == "y" {
     take_new_id()
-    if heir_of(old_id) is not none { set_heir(old_id, id()) }
+    note("heir", known, id())
   } else {
-    var latest = old_id
-    while heir_of(latest) is some(heir) and heir != latest { latest = heir }
-    _ = Storage.set(:session, "tab", latest)
+    while noted("showing", known) is not none and noted("heir", known) is some(heir) {
+      known = heir
+    }
+
+    _ = Storage.set(:session, "tab", known)
   }
 
-  @is_first_showing = false
+  @is_new_visit = false
   _ = Storage.set(:session, "showing", "y")
 }
 
 pub fn leave() {
   _ = Storage.set(:session, "showing", "n")
-  set_heir(id(), none)
+  note("showing", id(), none)
 }
 
-fn heir_of(tab: Str?) -> Text? { Storage.get(:local, "heir/{try tab}") }
+// These notes are in local storage, where every visit sees the same.
+fn noted(topic: Str, tab: Str?) -> Text? { Storage.get(:local, "{topic}/{try tab}") }
 
-fn set_heir(tab: Str?, heir: Str?) {
-  if tab is some(known) { _ = Storage.set(:local, "heir/{known}", heir) }
+fn note(topic: Str, tab: Str?, text: Str?) {
+  if tab is some(known) { _ = Storage.set(:local, "{topic}/{known}", text) }
 }
