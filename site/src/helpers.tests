@@ -199,6 +199,14 @@ pub fn ring_quarter(tab: BrowserTab, game: Game, id: Int) {
   slide_to(tab, game.owner(id), F64(place.x), F64(place.y))
 }
 
+pub fn tab_to(tab: BrowserTab, name: Str) {
+  for _ in 0..20 {
+    if not tab.is_focused(name) { tab.press("tab") }
+  }
+
+  expect tab.is_focused(name)
+}
+
 pub fn open_replay(tab: BrowserTab, number: Int) {
   tab.click("Scorecard")
   tab.click("Replay game {number}")

@@ -1,10 +1,14 @@
 import json
 import test_tabs { css, open_tab, wait }
 
-import ./helpers { free_play, has_peg, open_game, open_series, pull_for, sample_game, slide_to }
+import ./helpers {
+  free_play, has_peg, match_after, open_game, open_series, pull_for, sample_game, slide_to, tab_to,
+}
 import ./series { Series }
 
 with test_tabs
+
+const warning = "Starting a new match drops this one and its scorecard."
 
 test "two friends can play on a polished table, even after a reload" {
   tab = open_tab("/")
@@ -69,4 +73,18 @@ test "a new match has the chosen length, even after a reload" {
   expect tab.texts(css(".which-game")) == [shown]
   tab.click("New match")
   expect tab.is_checked(css("#{id}"))
+}
+
+test "Enter twice on New match keeps the match, and the dialog says what a new one would drop" {
+  tab = open_series(match_after(:two, [(5, 0), (0, 0)], last_shots: 0))
+  before = tab.stored(:session, "series")
+  tab.press_in("New match", "enter")
+  tab.press("enter")
+  expect tab.stored(:session, "series") == before and tab.is_visible(warning)
+
+  tab_to(tab, "Start match")
+  tab.press("enter")
+  expect tab.is_visible("Game 1 of 2")
+  tab.click("Scorecard")
+  expect tab.is_visible("Each game is listed here once it’s been counted.")
 }
