@@ -88,3 +88,32 @@ test "Enter twice on New match keeps the match, and the dialog says what a new o
   tab.click("Scorecard")
   expect tab.is_visible("Each game is listed here once it’s been counted.")
 }
+
+test "of every key on every control in the dialog, only a press of Start match starts a match" {
+  set_time_limit(120s)
+  key = each("enter", "shift+enter", "space", "escape", "left", "down")
+  for place in 0..6 {
+    tab = open_series(match_after(:two, [(5, 0), (0, 0)], last_shots: 1))
+    before = tab.stored(:session, "series")
+    tab.press_in("New match", "enter")
+    for _ in 0..place { tab.press("tab") }
+    is_pressed = tab.is_focused("Start match") and key is "enter" | "shift+enter" | "space"
+    tab.press(key)
+    expect (place, tab.stored(:session, "series") != before) == (place, is_pressed)
+    tab.close()
+  }
+}
+
+test "the dialog warns just when the match has had a shot" {
+  (series, is_warned) = each(
+    (match_after(:two, [(0, 0)], last_shots: 0), false),
+    (match_after(:two, [(0, 0)], last_shots: 1), true),
+    (match_after(:two, [(5, 0), (0, 0)], last_shots: 0), true),
+    (match_after(:two, [(5, 0), (5, 0)]), true),
+    (free_play(sample_game(0), earlier_winners: [:blue]), true),
+  )
+
+  tab = open_series(series)
+  tab.click("New match")
+  expect tab.is_visible(warning) == is_warned
+}
