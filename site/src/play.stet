@@ -58,7 +58,9 @@ task save {
 // These are listeners since a task that waited for the events might not wake before the page froze.
 task follow_visits {
   arrive()
-  window.on_pageshow(event => { if event.persisted { arrive() } })
+  window.on_pageshow(event => {
+    if event.persisted { arrive() }
+  })
 
   // Another visit's last save can reach this one a moment after it's shown.
   window.on_storage(_ => catch_up())

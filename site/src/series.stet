@@ -152,6 +152,10 @@ pub fn Series.victory(self, is_counted: Bool) -> Victory? {
   victory_after(@length, @finished_games(is_counted))
 }
 
+pub fn Series.has_had_a_shot(self) -> Bool {
+  not (@game.pegs.is_empty() and @earlier_games.is_empty() and @earlier_winners.is_empty())
+}
+
 // The first game is number 1.
 pub fn Series.game_number(self) -> Int { @earlier_games.size + 1 }
 

@@ -1,3 +1,5 @@
+p { color: var(--gold); font-weight: 700 }
+
 fieldset { display: grid; grid-template-columns: repeat(auto-fit, minmax(13rem, 1fr)); gap: 0.5rem }
 .lengths { grid-template-columns: repeat(4, 1fr) }
 

@@ -27,9 +27,17 @@ pub view Setup(on.close) {
     on.close()
   }
 
-  <dialog.Dialog aria-label="New match" on.close={on.close()}>
-    <form on.submit={start()}>
-      <h2>"New match"</h2>
+  <dialog.Dialog
+    aria-label="New match"
+    aria-describedby={if play.series.has_had_a_shot() { "at-stake" } else { none }}
+    on.close={on.close()}
+  >
+    <h2>"New match"</h2>
+    if play.series.has_had_a_shot() {
+      <p id="at-stake">"Starting a new match drops this one and its scorecard."</p>
+    }
+    // These aren't in a form, which Enter on any of them would send.
+    <div class="stack">
       <fieldset>
         <legend>"Opponent"</legend>
         <Choice title="A friend" hint="Take turns on this screen.">
@@ -81,11 +89,11 @@ pub view Setup(on.close) {
           </Choice>
         }
       </fieldset>
-      <footer>
-        <button type="button" on.click={on.close()}>"Keep playing"</button>
-        <button class="primary">"Start match"</button>
-      </footer>
-    </form>
+    </div>
+    <footer>
+      <button on.click={on.close()}>"Keep playing"</button>
+      <button class="primary" on.click={start()}>"Start match"</button>
+    </footer>
   </dialog.Dialog>
 }
 

@@ -92,15 +92,15 @@ test "Enter twice on New match keeps the match, and the dialog says what a new o
 test "of every key on every control in the dialog, only a press of Start match starts a match" {
   set_time_limit(120s)
   key = each("enter", "shift+enter", "space", "escape", "left", "down")
+  tab = open_series(match_after(:two, [(5, 0), (0, 0)], last_shots: 1))
   for place in 0..6 {
-    tab = open_series(match_after(:two, [(5, 0), (0, 0)], last_shots: 1))
     before = tab.stored(:session, "series")
     tab.press_in("New match", "enter")
     for _ in 0..place { tab.press("tab") }
     is_pressed = tab.is_focused("Start match") and key is "enter" | "shift+enter" | "space"
     tab.press(key)
     expect (place, tab.stored(:session, "series") != before) == (place, is_pressed)
-    tab.close()
+    if tab.count(css("dialog")) > 0 { tab.press("escape") }
   }
 }
 
