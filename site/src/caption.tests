@@ -1,8 +1,9 @@
 import json
-import test_tabs { BrowserTab, css, open_tab }
+import test_tabs { BrowserTab, css, open_tab, wait }
 
 import ./computer { Level }
-import ./helpers { match_after, open_series }
+import ./helpers { match_after, open_replay, open_series, tab_to }
+import ./scorecard { Length }
 import ./series { Series }
 
 with test_tabs
@@ -78,4 +79,36 @@ test "a rematch keeps the opponent and the surface" {
   tab.click("Rematch")
   saved = json.decode<Series>(tab.stored(:session, "series") else panic("nothing was saved"))
   expect saved == Series(saved.game.tokens, Level.shark, :polished, :four)
+}
+
+fn expect_keys_to_keep_the_win(tab: BrowserTab) {
+  for key in ["space", "enter"] { tab.press(key) }
+  expect caption(tab) == ["Red wins the match", "On wins, 2 to 0", "Rematch"]
+  tab.click("Scorecard")
+  expect tab.count(css("button.replay")) == 2
+  tab.click("Close")
+}
+
+test "one Space too many doesn't start a rematch, but Tab and then Space or Enter does" {
+  set_time_limit(120s)
+  tab = open_series(match_after(:two, [(5, 0), (4, 1)], last_shots: 9))
+  for key in ["right", "space"] { tab.press(key) }
+  wait(10s)
+  expect_keys_to_keep_the_win(tab)
+  tab.reload()
+  expect_keys_to_keep_the_win(tab)
+  open_replay(tab, 1)
+  tab.press("escape")
+  expect_keys_to_keep_the_win(tab)
+
+  tab_to(tab, "Rematch")
+  tab.press(each("space", "enter"))
+  expect tab.is_visible("Game 1 of 2")
+  tab.click("Scorecard")
+  expect tab.is_visible("Each game is listed here once it’s been counted.")
+}
+
+test "Next game and Next table take the focus, since they lose nothing" {
+  (length, name) = each((Length.two, "Next game"), (Length.free, "Next table"))
+  expect open_series(match_after(length, [(5, 0)])).is_focused(name)
 }
