@@ -2,9 +2,10 @@ import json
 import test_tabs { BrowserTab, css, open_tab, wait }
 
 import ./computer { Level }
-import ./helpers { match_after, open_replay, open_series, tab_to }
+import ./helpers { Ear, match_after, open_replay, open_series, tab_to }
 import ./scorecard { Length }
 import ./series { Series }
+import ./speaker { Speaker }
 
 with test_tabs
 
@@ -111,4 +112,56 @@ test "one Space too many doesn't start a rematch, but Tab and then Space or Ente
 test "Next game and Next table take the focus, since they lose nothing" {
   (length, name) = each((Length.two, "Next game"), (Length.free, "Next table"))
   expect open_series(match_after(length, [(5, 0)])).is_focused(name)
+}
+
+// All that a person might do at the end of a match, short of going to Rematch or Start match.
+type Fidget =
+  | space
+  | enter
+  | escape
+  | left
+  | pause
+  | reload
+  | replay
+  | scorecard
+  | help
+  | new_match
+  | mute
+  | dismiss
+
+type Fidgets = List<Fidget> where it.size <= 8
+
+fn fidget(tab: BrowserTab, step: Fidget) {
+  if step is :space | :enter | :escape | :left { return tab.press(step.name) }
+  if step == :pause { return wait(10s) }
+  if step == :reload { return tab.reload() }
+  if tab.count(css("dialog")) > 0 { tab.press("escape") }
+  match step {
+    :replay => open_replay(tab, 1)
+    :scorecard => tab.click("Scorecard")
+    :help => tab.click("How to play")
+    :new_match => tab.click("New match")
+    :mute => tab.click("Mute")
+    else => {
+      tab.set_storage_full(true)
+      tab.click("Mute")
+      if tab.is_visible("Dismiss") { tab.press_in("Dismiss", "space") }
+      tab.set_storage_full(false)
+    }
+  }
+}
+
+test "Rematch never takes the focus, and a won match stays, whatever else is done" (
+  first: Fidgets,
+  later: Fidgets,
+) with Speaker = Ear {} {
+  set_time_limit(120s)
+  tab = open_series(match_after(:two, [(5, 0), (4, 1)], last_shots: 9))
+  for key in ["right", "space"] { tab.press(key) }
+  won = tab.stored(:session, "series")
+  for step in first + [Fidget.pause] + later {
+    fidget(tab, step)
+    expect tab.count(css("button:focus", text: "Rematch")) == 0
+    expect tab.stored(:session, "series") == won
+  }
 }
