@@ -37,7 +37,8 @@ pub view Caption() {
 view WhatNext() {
   <div class="row">
     if play.victory is not none {
-      <Onward class="primary" autofocus on.press={play.rematch()}>"Rematch"</Onward>
+      // This drops the scorecard, so it never takes the focus from under the key that shoots.
+      <Onward class="primary" on.press={play.rematch()}>"Rematch"</Onward>
     } else {
       <Onward class="primary" autofocus on.press={play.next_game(play.new_table())}>
         if play.series.length == :free { "Next table" } else { "Next game" }

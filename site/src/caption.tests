@@ -1,11 +1,11 @@
 import json
-import test_tabs { BrowserTab, css, open_tab, wait }
+import random
+import test_tabs { BrowserTab, css, open_tab, role, wait }
 
 import ./computer { Level }
-import ./helpers { Ear, match_after, open_replay, open_series, tab_to }
+import ./helpers { match_after, open_replay, open_series, tab_to }
 import ./scorecard { Length }
 import ./series { Series }
-import ./speaker { Speaker }
 
 with test_tabs
 
@@ -129,8 +129,6 @@ type Fidget =
   | mute
   | dismiss
 
-type Fidgets = List<Fidget> where it.size <= 8
-
 fn fidget(tab: BrowserTab, step: Fidget) {
   if step is :space | :enter | :escape | :left { return tab.press(step.name) }
   if step == :pause { return wait(10s) }
@@ -138,8 +136,8 @@ fn fidget(tab: BrowserTab, step: Fidget) {
   if tab.count(css("dialog")) > 0 { tab.press("escape") }
   match step {
     :replay => open_replay(tab, 1)
-    :scorecard => tab.click("Scorecard")
-    :help => tab.click("How to play")
+    :scorecard => tab.click(role(:button, "Scorecard"))
+    :help => tab.click(role(:button, "How to play"))
     :new_match => tab.click("New match")
     :mute => tab.click("Mute")
     else => {
@@ -151,17 +149,17 @@ fn fidget(tab: BrowserTab, step: Fidget) {
   }
 }
 
-test "Rematch never takes the focus, and a won match stays, whatever else is done" (
-  first: Fidgets,
-  later: Fidgets,
-) with Speaker = Ear {} {
+test "Rematch never takes the focus, and a won match stays, whatever else is done" {
   set_time_limit(120s)
+  var rng = random.new(each(0..6))
   tab = open_series(match_after(:two, [(5, 0), (4, 1)], last_shots: 9))
   for key in ["right", "space"] { tab.press(key) }
   won = tab.stored(:session, "series")
-  for step in first + [Fidget.pause] + later {
-    fidget(tab, step)
-    expect tab.count(css("button:focus", text: "Rematch")) == 0
-    expect tab.stored(:session, "series") == won
+  for _ in 0..3 {
+    for step in rng.sample(Fidget.all, Fidget.all.size) {
+      fidget(tab, step)
+      expect (step, tab.count(css("button:focus", text: "Rematch"))) == (step, 0)
+      expect tab.stored(:session, "series") == won
+    }
   }
 }

@@ -1,6 +1,6 @@
 import json
 import random { Rng }
-import test_tabs { BrowserTab, css, open_blank_tab, wait }
+import test_tabs { BrowserTab, css, open_blank_tab, role, wait }
 
 import ./computer { Level }
 import ./game { Game }
@@ -208,7 +208,7 @@ pub fn tab_to(tab: BrowserTab, name: Str) {
 }
 
 pub fn open_replay(tab: BrowserTab, number: Int) {
-  tab.click("Scorecard")
+  tab.click(role(:button, "Scorecard"))
   tab.click("Replay game {number}")
 }
 

@@ -37,7 +37,7 @@ pub view ReplayBar() {
   </footer>
 }
 
-// The focus would otherwise go to Rematch, where a second press would throw the match away.
+// The focus would otherwise go to Next game, where a second press would start it.
 pub fn close() {
   playback.close()
   Window.focus("table")
