@@ -53,6 +53,13 @@ pub fn game_after(places: [Point], tokens: List<Token> = sample_tokens) -> Game 
   game
 }
 
+// A finished game that has left just these pegs on the board.
+pub fn game_with(red: [Point], blue: [Point], tokens: List<Token>) -> Game {
+  pegs = List.filled_by(10, id => if id % 2 == 0 { red.get(id / 2) } else { blue.get(id / 2) })
+  saved = json.fill(`{"tokens": ?, "first": ?, "pegs": ?}`, tokens, Side.red, pegs)
+  json.try_decode<Game>(saved) else panic("a game with no shots kept can be read")
+}
+
 // A match whose games end on these scores, with Red's first. Its latest game has had `last_shots`.
 pub fn match_after(
   length: Length,
@@ -138,7 +145,7 @@ pub fn model_haul(game: Game, side: Side) -> List<Int> {
 }
 
 // Seen from inside, every peg has another less than half a turn further round.
-fn is_ringed(point: Point, pegs: [Point]) -> Bool {
+pub fn is_ringed(point: Point, pegs: [Point]) -> Bool {
   spokes = pegs.filter(peg => peg != point).map(peg => (peg.x - point.x, peg.y - point.y))
   not spokes.is_empty() and spokes.all(a => spokes.any(b => a.0 * b.1 > a.1 * b.0))
 }

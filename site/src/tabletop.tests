@@ -1,9 +1,11 @@
-import test_tabs { becomes_true, css, wait }
+import test_tabs { BrowserTab, becomes_true, css, wait }
 
 import ./game { Game }
 import ./helpers {
-  at, exposed_corner, game_after, has_peg, open_game, pull_for, sample_game, shot_to,
+  at, exposed_corner, game_after, game_with, has_peg, is_ringed, open_game, pull_for, sample_game,
+  shot_to,
 }
+import ./point { Point }
 import ./scoring { Token }
 import ./shot { Shot }
 
@@ -82,4 +84,29 @@ test "two neighbors on one band each have a label of their own, whichever way up
     (prize, penalty) = (tab.bounding_box(css(".prize")), tab.bounding_box(css(".penalty")))
     expect not out.overlaps(inside) and not out.overlaps(penalty) and not inside.overlaps(prize)
   }
+}
+
+// Where the middle of the table's one value is drawn, to the nearest unit.
+fn value_middle(tab: BrowserTab) -> Point {
+  moved = tab.attribute(css(".value"), "transform") else panic("a value has a place")
+  [x, y] = moved["translate(".size..moved.size - 1].split(',').list().map(number => {
+    number.to_float()?.round().to_int() else panic("it's a number")
+  }) else panic("it has two")
+
+  at(x, y)
+}
+
+test "a value stays inside a narrow band that scores it" {
+  red = [at(300, 0), at(-300, -30), at(-300, 30)]
+  tab = open_game(game_with(red, [], [Token { center: at(180, 0), value: 5 }]))
+  expect is_ringed(value_middle(tab), red) and tab.texts(css(".score")) == ["5", "0"]
+}
+
+test "a value that both bands cross stays on its center's side of each" {
+  red = [at(-408, 123), at(-302, -325), at(-61, -247), at(0, 188), at(-352, 334)]
+  blue = [at(-337, -274), at(335, -320), at(174, 272), at(-307, 278)]
+  tab = open_game(game_with(red, blue, [Token { center: at(-339, -125), value: -4 }]))
+  expect is_ringed(value_middle(tab), red) and not is_ringed(value_middle(tab), blue)
+  expect tab.texts(css(".red > .tag")) == ["in"] and tab.texts(css(".blue > .tag")) == ["out"]
+  expect tab.texts(css(".score")) == ["−4", "0"]
 }
