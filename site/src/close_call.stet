@@ -29,11 +29,6 @@ pub fn close_calls(bands: Bands, center: Point) -> List<CloseCall> {
     .sorted_by(call => call.nearest.length())
 }
 
-// In a close call a token's value steps off its center, to the center's side of the nearest band.
-pub fn value_step(calls: [CloseCall]) -> Vector {
-  if calls.is_empty() { Vector {} } else { calls[0].away * 22.0 }
-}
-
 fn close_call(side: Side, band: Band, center: Point) -> CloseCall? {
   // Pegs in a line have no inside to be near.
   if band.edges.size < 3 { return none }

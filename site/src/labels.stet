@@ -1,10 +1,11 @@
 // Finds room for the "in" and "out" labels of the closest calls.
 import math { tau }
 
-import ./close_call { CloseCall, close_calls, value_step }
+import ./close_call { CloseCall, close_calls }
 import ./point { Point }
 import ./scoring { Bands, Token }
 import ./side { Side }
+import ./value_place { value_place }
 import ./vector { Vector }
 
 // A center that's nearer than this to a band is too close to judge by eye on a phone.
@@ -37,9 +38,7 @@ pub fn place_labels(bands: Bands, tokens: [Token]) -> List<Label> {
     }
   }
 
-  values = tokens.map(token => {
-    Vector.to(token.center) + value_step(close_calls(bands, token.center))
-  })
+  values = tokens.map(token => Vector.to(value_place(bands, token.center)))
 
   var labels = List<Label>()
   for token in tokens {

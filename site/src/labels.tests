@@ -13,10 +13,10 @@ fn expect_all_plain(bands: Bands, tokens: [Token], longest_stem: F64) {
     expect labels.filter(label => label.center == token.center).map(label => label.side)
       == calls.filter(call => call.nearest.length() < 12.0).map(call => call.side)
 
-    center = Vector.to(token.center)
+    (center, value) = (Vector.to(token.center), Vector.to(value_place(bands, token.center)))
     for label in labels {
       stem = distance(label.place, Vector.to(label.center))
-      expect stem < longest_stem and distance(label.place, center + value_step(calls)) > 42.9
+      expect stem < longest_stem and distance(label.place, value) > 42.9
       if label.center != token.center {
         expect distance(label.place, center) > max(54.9, stem + 9.9)
       }

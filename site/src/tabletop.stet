@@ -17,6 +17,7 @@ import ./scenery { Scenery }
 import ./scene
 import ./side { Side }
 import ./tokens { PrintedToken, RaisedValue, Ruling, Tags }
+import ./value_place { value_place }
 import ./words
 
 pub var framing = Frame.fitting(Window.size())
@@ -138,7 +139,7 @@ view Values() {
     <RaisedValue
       token={token}
       is_shared={scene.bands.fate(token) == :shared}
-      calls={scene.close_calls[i]}
+      place={value_place(scene.bands, token.center)}
     />
   }
 }

@@ -1,8 +1,9 @@
 // The prizes and penalties that are printed on the board.
-import ./close_call { CloseCall, value_step }
+import ./close_call { CloseCall }
 import ./labels { Label }
 import ./layout { token_radius }
 import ./paths
+import ./point { Point }
 import ./scoring { Fate, Token }
 import ./vector { Vector }
 import ./words
@@ -36,10 +37,8 @@ pub view PrintedToken(token: Token, fate: Fate, is_paying: Bool, is_value_moved:
 }
 
 // A token's value again, to go over any peg or band that's hiding it.
-pub view RaisedValue(token: Token, is_shared: Bool, calls: List<CloseCall>) {
-  step = value_step(calls)
-
-  <g class="value" transform={paths.move_to(Vector.to(token.center) + step)} aria-hidden="true">
+pub view RaisedValue(token: Token, is_shared: Bool, place: Point) {
+  <g class="value" transform={paths.move_to(Vector.to(place))} aria-hidden="true">
     <text class="raised upright" class.negative={token.value < 0} class.spoiled={is_shared}>
       {words.signed(token.value)}
     </text>
