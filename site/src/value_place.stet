@@ -1,16 +1,67 @@
 // Finds where the middle of a token's value is written.
+import math { tau }
+
 import ./close_call { close_calls }
+import ./layout { token_radius }
 import ./point { Point }
 import ./scoring { Bands }
 import ./side { Side }
 import ./vector { Vector }
 
-// In a close call the value steps off its token's center, away from the nearest band.
+// A full step is 22, which uncovers the dot at the token's center.
+const strides = 11
+const stride = 2.0
+const directions = 32
+
+// A value that's this far from every band is plainly on one side of it.
+const elbow_room = 12.0
+
+// In a close call the value steps straight away from the nearest band, if there's room for that.
 pub fn value_place(bands: Bands, center: Point) -> Point {
   claim every side: Side {
     bands.of(side).encloses(result) == bands.of(side).encloses(center)
   }
 
   call = close_calls(bands, center).first() else return center
-  (Vector.to(center) + call.away * 22.0).nearest_point() else center
+  straight = path(bands, center, call.away)
+  if straight.get(strides - 1) is some(place) and room(bands, place) >= elbow_room { return place }
+
+  var places: List<Point> = [center]
+  for i in 0..directions {
+    invariant every place in places { is_with(bands, place, center) }
+
+    places += path(
+      bands,
+      center,
+      Vector.at_angle(call.away.angle() + tau * F64(i) / F64(directions)),
+    )
+  }
+
+  // Room matters most, and then being off the dot.
+  places.max_by(place => room(bands, place) + (Vector.to(place) - Vector.to(center)).length() / 4.0)
+    else panic("the center is among them")
+}
+
+// The place after each stride of a step, short of any band that's in the way.
+fn path(bands: Bands, center: Point, heading: Vector) -> List<Point> {
+  claim every place in result { is_with(bands, place, center) }
+
+  var places = List<Point>()
+  for i in 1..=strides {
+    place = (Vector.to(center) + heading * (stride * F64(i))).nearest_point() else break
+    if not is_with(bands, place, center) { break }
+    places.push(place)
+  }
+
+  places
+}
+
+fn is_with(bands: Bands, place: Point, center: Point) -> Bool {
+  bands.red.encloses(place) == bands.red.encloses(center)
+    and bands.blue.encloses(place) == bands.blue.encloses(center)
+}
+
+// How far it is to the nearest band, up to a token's radius.
+fn room(bands: Bands, place: Point) -> F64 {
+  close_calls(bands, place).first()?.nearest.length() else F64(token_radius)
 }
