@@ -7,10 +7,10 @@ and whatever is inside it scores.
 It's a page of HTML and SVG, written in Stet. Stet's pages are experimental, and this one has been
 tried only in Chromium. Running it needs Node 22.15 or later, and its tests need Chromium too.
 
-    stet run --watch    # serves it at http://127.0.0.1:8080
-    stet test           # runs the tests
-    stet prove          # proves the claims
-    stet release        # writes the site to site/dist
+    stet run --watch       # serves it at http://127.0.0.1:8080
+    stet test --scripts    # runs the tests, and the scripts in test
+    stet prove             # proves the claims
+    stet release           # writes the site to site/dist
 
 ## Playing
 
@@ -20,8 +20,9 @@ Space shoots and Escape cancels.
 
 **New match** offers a friend or one of three computers, a choice of table, and a length: 2, 4 or 6
 games, or Free play, which never ends. A first visit gets 2 games. On a worn table a peg drifts by up
-to 9% of its distance, for the computer as for you, and on a polished one it doesn't. A match
-outlasts a reload, and stays with its tab.
+to 9% of its distance, for the computer as for you, and on a polished one it doesn't. Only a press of
+Start match starts the new one, and once a match has had a shot, the dialog says that it would be
+dropped with its scorecard. **Rematch** drops them too, so it never takes the focus by itself.
 
 **Swap table** puts a newly printed table in place of this one, as often as you like, until the
 game's first shot is let go. The button is there only while a swap can be had.
@@ -31,8 +32,9 @@ total. Choose a game there to **replay** it, a shot at a time, with the buttons 
 arrows. Escape, Close replay or a reload returns to the game in play.
 
 Where a band crosses a token, the band thins to its exact line, a dot marks the token's center, and
-the value steps to the center's side. The closest calls are labeled "in" or "out". Each label has a
-stem to its own token's dot, and keeps clear of the other labels, the other tokens and the values.
+the value steps to the center's side. Where there's little room, it steps along the band, less far or
+not at all. The closest calls are labeled "in" or "out". Each label has a stem to its own token's
+dot, and keeps clear of the other labels, the other tokens and the values.
 
 ## The rules
 
@@ -78,6 +80,26 @@ SPEC.md leaves these open, so they were decided here:
   the second game of a pair. A swap in a pair's first game gives both games the new table. In Free
   play any game can be swapped, even after Same table again.
 
+### Leaving and returning
+
+A match stays with its tab. However you return there, by Back, Forward, a reload or the address, you
+get it as you last left it. Another tab has a match of its own, and a duplicated tab starts with a
+copy. There are some limits.
+
+- **If storage is full,** a warning above the table says that the page can't save, and you can play
+  on for as long as you stay. It goes when a save works, and once dismissed, it waits for a fresh
+  failure. If you return and the browser has only an older copy, the page says "This match can't go
+  on". Its scorecard and replays still open, but only New match gives a game to play. The visit that
+  has the latest play may still be in the tab's history, and plays on if the browser has kept it.
+- **Each tab keeps a spare copy** in local storage, since Back can show a page an old session
+  storage. A spare outlasts its tab, though no other tab opens it. When local storage fills up, the
+  other tabs' spares are cleared, and Back in one of those may then be refused in the same way. Its
+  match is still there, by Forward or the address.
+- **If the page can store nothing from the start,** as when site data is blocked, it can't even note
+  that a copy is old. It warns at once, and a return gives a new match or the last one that was saved.
+- **A tab that's duplicated while it shows some other page** can't be told from its original. The two
+  have one match between them, until one plays while the other has the game open.
+
 ### What must always hold
 
 - In a match with a length, both games of a pair have the very same table, and each player starts one
@@ -87,13 +109,16 @@ SPEC.md leaves these open, so they were decided here:
 - A replay shows just what happened, ends on the scorecard's scores, and never changes the match.
 - A swap changes nothing but the tokens of a game that has had no shot.
 - A swap is never counted as a game, a win or a turn.
+- Leaving the page and returning in the same tab never undoes a shot, a swap or a game.
+- A scorecard is dropped only by a choice of Start match or Rematch.
+- A value is never written on a different side of a band from its token's center.
 
 ## What's proved
 
 The proofs are about the rules, and not the page that runs them. That the page hands each rule the
 right game, at the right time, and shows its answer, is only tested. So is keeping a match from one
-visit to the next, where [REVIEWS.md](REVIEWS.md) has an open bug. Finding a band is proved to end
-without a panic, and the other rules are proved for calls that return.
+visit to the next. Finding a band is proved to end without a panic, and the other rules are proved
+for calls that return.
 
 - **A band** (band.stet) encloses a token's center exactly when there's a peg beyond that center in
   every direction. So a center that's on the band is out, and fewer than three pegs enclose nothing.
@@ -140,6 +165,8 @@ without a panic, and the other rules are proved for calls that return.
 - **A label** (labels.stet) says "in" exactly when that band encloses that token's center, and any
   two labels are at least a label's width apart. That every closest call gets one, and that it's
   plainly by its own token, are only tested.
+- **A value's place** (value_place.stet) is inside just those bands that its token's center is inside.
+  That it steps off the dot, stays by its token and is drawn at that place are only tested.
 - **A new table** (layout.stet) has 24 tokens, each with a twin of the same value straight across the
   middle.
 - **A polished table** (surface.stet) leaves a shot exactly as it was aimed.
@@ -165,7 +192,12 @@ without a panic, and the other rules are proved for calls that return.
   verdict are read back on twenty generated games and compared with a separate model, and four more
   games are followed through each step of the count.
 - The page's handling of the mouse, touch, keys and reloads, and that nothing overlaps in windows as
-  small as 320 by 568 and 568 by 280, with a mouse or a touch screen.
+  small as 320 by 568 and 568 by 280, with a mouse or a touch screen, and with the warning up. Every
+  button's text has a contrast of at least 4.5, in light and dark mode.
+- That a tab gets its match back as it left it. Scripts try that in an ordinary Chromium, on random
+  walks through the history, with duplicated tabs, with storage really full and after a crash.
+- That only Start match and Rematch drop a scorecard. The tests try six keys on each control of New
+  match, and random steps at the end of a match.
 - That a launch, a knock, a fall and a match's fanfare are sent to the speaker, and nothing is while
   it's muted. No test listens to the snap, the count or the browser's own audio.
 - That a saved match is checked as it's read, for places on the board, tokens' values, at most ten
@@ -174,18 +206,19 @@ without a panic, and the other rules are proved for calls that return.
 
 ## The code
 
-It's all in site/src.
+It's all in site/src, and the scripts that drive Chromium are in test.
 
 | | |
 |-|-|
 | Rules, with no vars or views | point, side, band, scoring, slide, game, scorecard, series, replay, phase |
 | Their longer proofs | band_proofs, slide_proofs |
-| Other plain functions | vector, shot, surface, pull, layout, computer, snap, close_call, labels, frame, paths, words |
-| State and timing | play, playback, scene, controls, keys, opponent, motion, slide_show, sound |
+| Other plain functions | vector, shot, surface, pull, layout, computer, snap, close_call, value_place, labels, frame, paths, words |
+| State and timing | play, keeping, this_tab, playback, scene, controls, keys, opponent, motion, slide_show, sound |
 | Ports, which tests replace | seeds, speaker |
-| Views | app, scoreboard, caption, replay_bar, scoresheet, setup, help, and tabletop with the drawings that it imports |
+| Views | app, scoreboard, caption, warning, replay_bar, scoresheet, setup, help, and tabletop with the drawings that it imports |
 
 The page uses Stet's look, icons, dialog, tooltips and shortcuts, and extra/data_table for the
 scorecard. It leaves out the shortcuts' help sheet, which would give the arrow keys eight rows. The
 two-line receipts at the end of a game aren't data tables, since they're drawn in SVG on the table
-itself.
+itself. The warning isn't a toast, which would float over the game, nor one of Stet's notices, which
+don't hear of a spare that can't be saved.
