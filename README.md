@@ -4,8 +4,8 @@ A table game for two, or for one against the computer. Take turns to slide five 
 board that's printed with prizes and penalties. Then a rubber band snaps around each player's pegs,
 and whatever is inside it scores.
 
-It's a page of HTML and SVG, written in Stet. Stet's pages are experimental, and this one has been
-tried only in Chromium. Running it needs Node 22.15 or later, and its tests need Chromium too.
+It's a page of HTML and SVG, written in Stet. Running it needs Node 22.15 or later, and its tests
+need Chromium too.
 
     stet run --watch       # serves it at http://127.0.0.1:8080
     stet test --scripts    # runs the tests, and the scripts in test
@@ -67,8 +67,6 @@ SPEC.md leaves these open, so they were decided here:
 - A match that was saved before matches had lengths opens as Free play. Its earlier wins are one line
   on the scorecard, with no points, and a game whose shots weren't all kept has no replay. Its games
   are numbered from the one that was in play.
-- Free play keeps every game, at about 1.6 KB each. A browser has room for a few thousand, and then
-  the page says that it can't save.
 
 ### Swapping a table
 
@@ -84,21 +82,7 @@ SPEC.md leaves these open, so they were decided here:
 
 A match stays with its tab. However you return there, by Back, Forward, a reload or the address, you
 get it as you last left it. Another tab has a match of its own, and a duplicated tab starts with a
-copy. There are some limits.
-
-- **If storage is full,** a warning above the table says that the page can't save, and you can play
-  on for as long as you stay. It goes when a save works, and once dismissed, it waits for a fresh
-  failure. If you return and the browser has only an older copy, the page says "This match can't go
-  on". Its scorecard and replays still open, but only New match gives a game to play. The visit that
-  has the latest play may still be in the tab's history, and plays on if the browser has kept it.
-- **Each tab keeps a spare copy** in local storage, since Back can show a page an old session
-  storage. A spare outlasts its tab, though no other tab opens it. When local storage fills up, the
-  other tabs' spares are cleared, and Back in one of those may then be refused in the same way. Its
-  match is still there, by Forward or the address.
-- **If the page can store nothing from the start,** as when site data is blocked, it can't even note
-  that a copy is old. It warns at once, and a return gives a new match or the last one that was saved.
-- **A tab that's duplicated while it shows some other page** can't be told from its original. The two
-  have one match between them, until one plays while the other has the game open.
+copy.
 
 ### What must always hold
 
@@ -112,6 +96,30 @@ copy. There are some limits.
 - Leaving the page and returning in the same tab never undoes a shot, a swap or a game.
 - A scorecard is dropped only by a choice of Start match or Rematch.
 - A value is never written on a different side of a band from its token's center.
+
+## Limits
+
+These are known, and accepted as they are.
+
+- Stet's pages are experimental, and this one has been tried only in Chromium.
+- In forced colors, the dots for pegs in hand vanish.
+- A label can sit on a peg. On a phone, two neighbors' values can overlap, though rarely.
+- When the computer starts a game of Free play, there's about a second and a half in which to swap.
+- The page doesn't say that a match stays with its tab, or that a damaged save was dropped.
+- Free play keeps every game, at about 1.6 KB each, so a few thousand fill the browser's storage.
+- **If storage is full,** a warning above the table says that the page can't save, and you can play
+  on for as long as you stay. It goes when a save works, and once dismissed, it waits for a fresh
+  failure. If you return and the browser has only an older copy, the page says "This match can't go
+  on". Its scorecard and replays still open, but only New match gives a game to play. The visit that
+  has the latest play may still be in the tab's history, and plays on if the browser has kept it.
+- **Each tab keeps a spare copy** in local storage, since Back can show a page an old session
+  storage. A spare outlasts its tab, though no other tab opens it. When local storage fills up, the
+  other tabs' spares are cleared, and Back in one of those may then be refused in the same way. Its
+  match is still there, by Forward or the address.
+- **If the page can store nothing from the start,** as when site data is blocked, it can't even note
+  that a copy is old. It warns at once, and a return gives a new match or the last one that was saved.
+- **A tab that's duplicated while it shows some other page** can't be told from its original. The two
+  have one match between them, until one plays while the other has the game open.
 
 ## What's proved
 
