@@ -1,10 +1,8 @@
 import test_tabs { BoundingBox, BrowserTab, css, open_tab, wait }
 
 import ./computer { Level }
-import ./helpers {
-  free_play, game_after, match_after, open_game, open_replay, open_series, sample_game,
-  sample_tokens, ten_places,
-}
+import ./driving { open_game, open_replay, open_series }
+import ./samples { free_play, game_after, match_after, sample_game, sample_tokens, ten_places }
 import ./scorecard { Length }
 import ./scoring { Token }
 import ./side { Side }

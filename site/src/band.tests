@@ -1,4 +1,4 @@
-import ./helpers { at }
+import ./samples { at }
 
 test "the band touches only the outermost pegs" {
   band = Band.around([at(50, 50), at(100, 100), at(0, 0), at(0, 100), at(100, 0)])

@@ -3,7 +3,8 @@ import random
 import test_tabs { BrowserTab, css, open_tab, role, wait }
 
 import ./computer { Level }
-import ./helpers { match_after, open_replay, open_series, tab_to }
+import ./driving { open_replay, open_series, tab_to }
+import ./samples { match_after }
 import ./scorecard { Length }
 import ./series { Series }
 

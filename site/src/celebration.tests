@@ -1,6 +1,8 @@
 import test_tabs { becomes_true, css }
 
-import ./helpers { Ear, match_after, open_replay, open_series, ring_quarter }
+import ./driving { open_replay, open_series, ring_quarter }
+import ./fakes { Ear }
+import ./samples { match_after }
 import ./scorecard { Length }
 import ./speaker { Speaker }
 

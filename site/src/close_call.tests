@@ -1,4 +1,4 @@
-import ./helpers { at }
+import ./samples { at }
 
 fn calls_at(x: Int, y: Int, blue: List<Point> = []) -> List<CloseCall> {
   red = Band.around([at(-200, -100), at(200, -100), at(200, 100), at(-200, 100)])

@@ -1,5 +1,5 @@
-import ./helpers { sample_game }
 import ./layout { print_tokens }
+import ./samples { sample_game }
 
 fn play_out(red: Level, blue: Level, seed: Int) -> Game {
   var game = Game(print_tokens(seed), if seed % 2 == 0 { :red } else { :blue })

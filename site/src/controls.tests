@@ -1,6 +1,7 @@
 import test_tabs { css, open_tab, wait }
 
-import ./helpers { has_peg, open_game, pull_for, sample_game, slide_to }
+import ./driving { has_peg, open_game, pull_for, slide_to }
+import ./samples { sample_game }
 import ./side
 
 with test_tabs

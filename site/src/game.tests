@@ -1,4 +1,4 @@
-import ./helpers { at, exposed_corner, game_after }
+import ./samples { at, exposed_corner, game_after }
 
 test "the players take turns until each has slid five pegs" (first: Side, shots: [Shot; 11]) {
   var game = Game([], first)

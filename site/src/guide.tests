@@ -1,6 +1,7 @@
 import test_tabs { css, wait }
 
-import ./helpers { open_game, pull_for, sample_game }
+import ./driving { open_game, pull_for }
+import ./samples { sample_game }
 
 with test_tabs
 

@@ -1,7 +1,8 @@
 import test_tabs { BrowserTab, css, open_blank_tab, role, wait }
 
 import ./computer { Level }
-import ./helpers { match_after, open_series, slide_to }
+import ./driving { open_series, slide_to }
+import ./samples { match_after }
 
 with test_tabs
 

@@ -1,6 +1,8 @@
 import test_tabs { css, wait }
 
-import ./helpers { Ear, at, game_after, has_peg, open_game, pull_for, sample_game }
+import ./driving { has_peg, open_game, pull_for }
+import ./fakes { Ear }
+import ./samples { at, game_after, sample_game }
 import ./side { Side }
 import ./speaker { Speaker }
 

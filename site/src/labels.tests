@@ -1,8 +1,8 @@
 import random
 
 import ./band { Band }
-import ./helpers { at, lively_game }
 import ./layout { print_tokens }
+import ./samples { at, lively_game }
 
 fn distance(a: Vector, b: Vector) -> F64 { (a.x - b.x).hypot(a.y - b.y) }
 

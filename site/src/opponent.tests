@@ -3,7 +3,8 @@ import random
 import test_tabs { becomes_true, css, open_tab, wait }
 
 import ./computer { Level }
-import ./helpers { free_play, lively_game, open_series, pull_for }
+import ./driving { open_series, pull_for }
+import ./samples { free_play, lively_game }
 import ./side { Side }
 import ./surface { Surface }
 

@@ -1,10 +1,8 @@
 import json
 import test_tabs { css, open_blank_tab, open_tab, wait }
 
-import ./helpers {
-  at, free_play, game_after, has_peg, open_game, open_series, pull_for, sample_game, sample_tokens,
-  slide_to, ten_places,
-}
+import ./driving { has_peg, open_game, open_series, pull_for, slide_to }
+import ./samples { at, free_play, game_after, sample_game, sample_tokens, ten_places }
 
 with test_tabs
 

@@ -1,10 +1,10 @@
 import test_tabs { BrowserTab, becomes_true, css, wait }
 
 import ./computer { Level }
-import ./helpers {
-  Ear, at, free_play, has_peg, lively_game, match_after, model_haul, open_replay, open_series,
-  pull_for, ring_quarter, sample_tokens, shot_to, slide_to,
-}
+import ./driving { has_peg, open_replay, open_series, pull_for, ring_quarter, slide_to }
+import ./fakes { Ear }
+import ./model { model_haul }
+import ./samples { at, free_play, lively_game, match_after, sample_tokens, shot_to }
 import ./series { Series }
 import ./speaker { Speaker }
 import ./words

@@ -1,7 +1,7 @@
 import json
 import random
 
-import ./helpers { lively_game, lively_shot, sample_game, without_its_shots }
+import ./samples { lively_game, lively_shot, sample_game, without_its_shots }
 
 test "a replay shows each table and slide just as they were, however it's stepped through" (
   seed: Int,

@@ -1,9 +1,9 @@
 import test_tabs { BrowserTab, becomes_true, css, wait }
 
+import ./driving { open_game, pull_for, slide_to }
 import ./game { Game }
-import ./helpers {
-  exposed_corner, game_after, lively_game, model_haul, open_game, pull_for, sample_game, slide_to,
-}
+import ./model { model_haul }
+import ./samples { exposed_corner, game_after, lively_game, sample_game }
 import ./shot { Shot }
 
 with test_tabs

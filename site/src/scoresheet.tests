@@ -1,8 +1,9 @@
 import test_tabs { BrowserTab, becomes_true, css, open_tab, wait }
 
-import ./helpers { has_peg, match_after, open_save, open_series, ring_quarter }
-import ./scorecard { Length }
+import ./driving { has_peg, open_save, open_series, ring_quarter }
 import ./game { Game }
+import ./samples { match_after }
+import ./scorecard { Length }
 
 with test_tabs
 

@@ -1,5 +1,5 @@
-import ./helpers { at }
 import ./point { X }
+import ./samples { at }
 
 fn square(left: X, right: X) -> Band {
   Band.around([at(left, -50), at(right, -50), at(right, 50), at(left, 50)])

@@ -1,7 +1,7 @@
 import json
 
-import ./helpers { free_play, match_after, sample_game, sample_tokens, without_its_shots }
 import ./layout { print_tokens }
+import ./samples { free_play, match_after, sample_game, sample_tokens, without_its_shots }
 
 test "each table is played twice, Red and then Blue start on it, and a tie brings more" {
   var series = Series(print_tokens(0), none, :worn, each(Length.two, Length.four, Length.six))

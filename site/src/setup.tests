@@ -1,9 +1,8 @@
 import json
 import test_tabs { css, open_tab, wait }
 
-import ./helpers {
-  free_play, has_peg, match_after, open_game, open_series, pull_for, sample_game, slide_to, tab_to,
-}
+import ./driving { has_peg, open_game, open_series, pull_for, slide_to, tab_to }
+import ./samples { free_play, match_after, sample_game }
 import ./series { Series }
 
 with test_tabs

@@ -1,6 +1,6 @@
 import random
 
-import ./helpers { at, lively_game, lively_shot }
+import ./samples { at, lively_game, lively_shot }
 import ./shot { Forward }
 
 fn outcome(pegs: [Point?], side: Side, shot: Shot) -> List<Point?> {

@@ -1,6 +1,8 @@
 import test_tabs { css, wait }
 
-import ./helpers { Ear, exposed_corner, game_after, open_game, sample_game, slide_to }
+import ./driving { open_game, slide_to }
+import ./fakes { Ear }
+import ./samples { exposed_corner, game_after, sample_game }
 
 with test_tabs, Speaker = Ear {}
 

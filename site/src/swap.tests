@@ -3,12 +3,11 @@ import json
 import test_tabs { BrowserTab, becomes_true, css, open_tab, wait }
 
 import ./computer { Level, choose_shot }
+import ./driving { open_game, open_replay, open_series, pull_for, ring_quarter }
 import ./game { Game }
-import ./helpers {
-  at, free_play, match_after, model_haul, open_game, open_replay, open_series, pull_for,
-  ring_quarter, sample_game,
-}
 import ./layout { print_tokens }
+import ./model { model_haul }
+import ./samples { at, free_play, match_after, sample_game }
 import ./scoring { Token }
 import ./seeds { Seeds }
 import ./series { Series }

@@ -1,11 +1,10 @@
 import test_tabs { BrowserTab, becomes_true, css, wait }
 
+import ./driving { has_peg, open_game, pull_for }
 import ./game { Game }
-import ./helpers {
-  at, exposed_corner, game_after, game_with, has_peg, is_ringed, open_game, pull_for, sample_game,
-  shot_to,
-}
+import ./model { is_ringed }
 import ./point { Point }
+import ./samples { at, exposed_corner, game_after, game_with, sample_game, shot_to }
 import ./scoring { Token }
 import ./shot { Shot }
 

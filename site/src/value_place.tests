@@ -1,7 +1,8 @@
 import random
 
 import ./band { Band }
-import ./helpers { at, is_ringed, lively_game }
+import ./model { is_ringed }
+import ./samples { at, lively_game }
 
 fn expect_by_its_center(red: [Point], blue: [Point], center: Point) {
   place = value_place(Bands { red: Band.around(red), blue: Band.around(blue) }, center)

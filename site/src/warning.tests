@@ -1,6 +1,7 @@
 import test_tabs { css, role, wait }
 
-import ./helpers { match_after, open_series, ring_quarter }
+import ./driving { open_series, ring_quarter }
+import ./samples { match_after }
 
 with test_tabs
 

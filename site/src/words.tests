@@ -1,5 +1,5 @@
 import ./computer { Level }
-import ./helpers { free_play, sample_game }
+import ./samples { free_play, sample_game }
 import ./shot { Shot }
 
 test "a solo player is spoken to, and everyone else is named" {

@@ -1,17 +1,16 @@
+// Games and matches for tests to start from.
 import json
 import random { Rng }
-import test_tabs { BrowserTab, css, open_blank_tab, role, wait }
 
 import ./computer { Level }
 import ./game { Game }
 import ./layout { print_tokens }
+import ./point { Point, X, Y }
 import ./scorecard { Length }
 import ./scoring { Token }
-import ./point { Point, X, Y }
 import ./series { Series }
 import ./shot { Shot, as_seen_by, nearest_lane, on_rail }
 import ./side { Side }
-import ./speaker { Speaker, Tone }
 import ./surface { Surface }
 import ./vector { Vector }
 
@@ -79,7 +78,7 @@ pub fn match_after(
 }
 
 // Each player rings a quarter of the board, at their own end. It's an upper one if Red starts.
-fn quarter_place(game: Game, id: Int) -> Point {
+pub fn quarter_place(game: Game, id: Int) -> Point {
   (x, y) = (if id / 2 % 2 == 0 { 400 } else { 100 }, 60 + 60 * (id / 2))
   at(-x * game.owner(id).forward, -y * game.first.forward)
 }
@@ -131,25 +130,6 @@ pub fn lively_game(seed: Int, shots: Size) -> Game {
   game
 }
 
-// What each token is worth to this side, worked out from SPEC.md with none of the page's code.
-pub fn model_haul(game: Game, side: Side) -> List<Int> {
-  var own = List<Point>(), rival = List<Point>()
-  for id, peg in game.pegs {
-    center = peg else continue
-    if (id % 2 == 0) == (side == game.first) { own.push(center) } else { rival.push(center) }
-  }
-
-  game.tokens
-    .filter(token => is_ringed(token.center, own) and not is_ringed(token.center, rival))
-    .map(token => Int(token.value))
-}
-
-// Seen from inside, every peg has another less than half a turn further round.
-pub fn is_ringed(point: Point, pegs: [Point]) -> Bool {
-  spokes = pegs.filter(peg => peg != point).map(peg => (peg.x - point.x, peg.y - point.y))
-  not spokes.is_empty() and spokes.all(a => spokes.any(b => a.0 * b.1 > a.1 * b.0))
-}
-
 // An endless match that has got to this game. Only a save can start one partway through.
 pub fn free_play(
   game: Game,
@@ -166,71 +146,4 @@ pub fn free_play(
   )
 
   json.try_decode<Series>(saved) else panic("a match with no length can be read")
-}
-
-pub fn open_game(game: Game, surface: Surface = :polished) -> BrowserTab {
-  open_series(free_play(game, surface: surface))
-}
-
-pub fn open_series(series: Series, is_touched: Bool = false) -> BrowserTab {
-  open_save(json.encode(series), is_touched: is_touched)
-}
-
-pub fn open_save(saved: Str, is_touched: Bool = false) -> BrowserTab {
-  tab = open_blank_tab()
-  if is_touched { tab.add_touch_screen() }
-  tab.store(:session, "series", saved)
-  tab.set_frame_rate(10)
-  tab.visit("/")
-  tab
-}
-
-// Presses on the rail, and pulls straight back far enough to stop the peg at (x, y).
-pub fn pull_for(tab: BrowserTab, side: Side, x: F64, y: F64) {
-  forward = F64(side.forward)
-  pull = 20.0 + (506.0 + x * forward - 70.0) / 8.0
-  tab.point_at(css("#table"), -506.0 * forward, y)
-  tab.pointer_down()
-  tab.point_at(css("#table"), -(506.0 + pull) * forward, y)
-}
-
-pub fn slide_to(tab: BrowserTab, side: Side, x: F64, y: F64) {
-  pull_for(tab, side, x, y)
-  tab.pointer_up()
-  wait(3s)
-}
-
-// Takes this shot of a game in a `match_after`, and waits for the slide.
-pub fn ring_quarter(tab: BrowserTab, game: Game, id: Int) {
-  place = quarter_place(game, id)
-  slide_to(tab, game.owner(id), F64(place.x), F64(place.y))
-}
-
-pub fn tab_to(tab: BrowserTab, name: Str) {
-  for _ in 0..20 {
-    if not tab.is_focused(name) { tab.press("tab") }
-  }
-
-  expect tab.is_focused(name)
-}
-
-pub fn open_replay(tab: BrowserTab, number: Int) {
-  tab.click(role(:button, "Scorecard"))
-  tab.click("Replay game {number}")
-}
-
-// Whether one of this side's pegs is drawn at (x, y).
-pub fn has_peg(tab: BrowserTab, side: Side, x: Int, y: Int) -> Bool {
-  tab.count(css(".peg.{side.name}[transform='translate({x}.0,{y}.0)']")) == 1
-}
-
-// Stands in for the speaker. As in a browser, a tone that comes before it's woken is lost.
-pub shared type Ear { pub is_awake: Bool = false, pub pitches: List<F64> = [] }
-
-pub Ear is Speaker {
-  fn wake(edit self) { @is_awake = true }
-
-  fn play(edit self, tone: Tone) {
-    if @is_awake { @pitches.push(tone.from) }
-  }
 }
