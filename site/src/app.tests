@@ -1,7 +1,7 @@
 import test_tabs { BoundingBox, BrowserTab, css, open_tab, wait }
 
 import ./computer { Level }
-import ./driving { open_game, open_replay, open_series }
+import ./driving { expect_to_fit, open_game, open_replay, open_series }
 import ./samples { free_play, game_after, match_after, sample_game, sample_tokens, ten_places }
 import ./scorecard { Length }
 import ./scoring { Token }
@@ -80,12 +80,7 @@ fn expect_all_to_fit(tab: BrowserTab) {
     expect (width, height, tab.overflows_horizontally(css(".player, .title, footer")))
       == (width, height, false)
     for scores in [".player", ".who b, .hand, .wins, .score"] {
-      boxes = tab.bounding_boxes(css("{parts}, {scores}"))
-      for i, box in boxes {
-        expect (width, height, boxes[..i].filter(other => box.overlaps(other)))
-          == (width, height, [])
-        expect 0.0 <= box.x <= F64(width) - box.width and 0.0 <= box.y <= F64(height) - box.height
-      }
+      expect_to_fit(tab.bounding_boxes(css("{parts}, {scores}")), width, height)
     }
   }
 }
@@ -195,8 +190,7 @@ test "each dialog fits every window" {
     tab.resize(width, height)
     expect (width, height, tab.overflows_horizontally(css("dialog, .games, td, label")))
       == (width, height, false)
-    box = tab.bounding_box(css("dialog"))
-    expect 0.0 <= box.x <= F64(width) - box.width and 0.0 <= box.y <= F64(height) - box.height
+    expect_to_fit([tab.bounding_box(css("dialog"))], width, height)
   }
 }
 

@@ -1,9 +1,8 @@
-import json
 import random
 import test_tabs { BrowserTab, css, open_tab, role, wait }
 
 import ./computer { Level }
-import ./driving { open_replay, open_series, tab_to }
+import ./driving { open_replay, open_series, saved_series, tab_to }
 import ./samples { match_after }
 import ./scorecard { Length }
 import ./series { Series }
@@ -79,7 +78,7 @@ test "a rematch keeps the opponent and the surface" {
   tab = open_series(match_after(:four, [(0, 1), (-3, -2), (0, 4)], computer: Level.shark))
   expect caption(tab) == ["Computer wins the match", "On wins, 3 to 0", "Rematch"]
   tab.click("Rematch")
-  saved = json.decode<Series>(tab.stored(:session, "series") else panic("nothing was saved"))
+  saved = saved_series(tab)
   expect saved == Series(saved.game.tokens, Level.shark, :polished, :four)
 }
 

@@ -1,12 +1,13 @@
 // Opens the page, plays on it and reads it back, for the page tests.
 import json
-import test_tabs { BrowserTab, css, open_blank_tab, role, wait }
+import test_tabs { BoundingBox, BrowserTab, css, open_blank_tab, role, wait }
 
 import ./game { Game }
 import ./samples { free_play, quarter_place }
 import ./series { Series }
 import ./side { Side }
 import ./surface { Surface }
+import ./vector { Vector }
 
 pub fn open_game(game: Game, surface: Surface = :polished) -> BrowserTab {
   open_series(free_play(game, surface: surface))
@@ -23,6 +24,10 @@ pub fn open_save(saved: Str, is_touched: Bool = false) -> BrowserTab {
   tab.set_frame_rate(10)
   tab.visit("/")
   tab
+}
+
+pub fn saved_series(tab: BrowserTab) -> Series {
+  json.decode<Series>(tab.stored(:session, "series") else panic("nothing was saved"))
 }
 
 // Presses on the rail, and pulls straight back far enough to stop the peg at (x, y).
@@ -62,4 +67,20 @@ pub fn open_replay(tab: BrowserTab, number: Int) {
 // Whether one of this side's pegs is drawn at (x, y).
 pub fn has_peg(tab: BrowserTab, side: Side, x: Int, y: Int) -> Bool {
   tab.count(css(".peg.{side.name}[transform='translate({x}.0,{y}.0)']")) == 1
+}
+
+// Where on the table the one shape that has this selector is drawn.
+pub fn drawn_place(tab: BrowserTab, selector: Str) -> Vector {
+  transform = tab.attribute(css(selector), "transform") else panic("it has no transform")
+  numbers = transform["translate(".size..transform.size - 1].split(',').list()
+  [x, y] = numbers.filter_map(number => number.to_float()) else panic("that isn't a place")
+  Vector { x, y }
+}
+
+// No two of these boxes overlap, and each is wholly inside a window of this size.
+pub fn expect_to_fit(boxes: [BoundingBox], width: Int, height: Int) {
+  for i, box in boxes {
+    expect (width, height, boxes[..i].filter(other => box.overlaps(other))) == (width, height, [])
+    expect 0.0 <= box.x <= F64(width) - box.width and 0.0 <= box.y <= F64(height) - box.height
+  }
 }

@@ -1,4 +1,5 @@
 // Stand-ins for the page's ports.
+import ./seeds { Seeds }
 import ./speaker { Speaker, Tone }
 
 // Stands in for the speaker. As in a browser, a tone that comes before it's woken is lost.
@@ -11,3 +12,16 @@ pub Ear is Speaker {
     if @is_awake { @pitches.push(tone.from) }
   }
 }
+
+// Stands in for the page's luck. It gives `seed`, which then goes up by `step`.
+pub shared type KnownSeeds { pub seed: Int, pub step: Int = 0 }
+
+pub KnownSeeds is Seeds {
+  fn next(edit self) -> Int {
+    given = @seed
+    @seed += @step
+    given
+  }
+}
+
+pub fn KnownSeeds.change_to(edit self, seed: Int) { @seed = seed }

@@ -1,6 +1,7 @@
 import test_tabs { css, wait }
 
-import ./driving { open_game, pull_for }
+import ./driving { drawn_place, open_game, pull_for }
+import ./model { distance }
 import ./samples { sample_game }
 
 with test_tabs
@@ -38,8 +39,5 @@ test "on a worn table, the peg drifts to somewhere inside the ring" {
   tab.pointer_up()
   wait(3s)
 
-  transform = tab.attribute(css(".peg"), "transform") else panic("there's no peg")
-  numbers = transform.replace("translate(", "").replace(")", "").split(',').list()
-  [x, y] = numbers.filter_map(number => number.to_float()) else panic("that isn't a place")
-  expect 0.0 < (x - 294.0).hypot(y) <= 73.0
+  expect 0.0 < distance(drawn_place(tab, ".peg"), Vector { x: 294.0 }) <= 73.0
 }

@@ -2,9 +2,8 @@ import random
 
 import ./band { Band }
 import ./layout { print_tokens }
+import ./model { distance }
 import ./samples { at, lively_game }
-
-fn distance(a: Vector, b: Vector) -> F64 { (a.x - b.x).hypot(a.y - b.y) }
 
 fn expect_all_plain(bands: Bands, tokens: [Token], longest_stem: F64) {
   labels = place_labels(bands, tokens)

@@ -2,6 +2,7 @@
 import ./game { Game }
 import ./point { Point }
 import ./side { Side }
+import ./vector { Vector }
 
 // What each token is worth to this side, worked out from SPEC.md with none of the page's code.
 pub fn model_haul(game: Game, side: Side) -> List<Int> {
@@ -21,3 +22,5 @@ pub fn is_ringed(point: Point, pegs: [Point]) -> Bool {
   spokes = pegs.filter(peg => peg != point).map(peg => (peg.x - point.x, peg.y - point.y))
   not spokes.is_empty() and spokes.all(a => spokes.any(b => a.0 * b.1 > a.1 * b.0))
 }
+
+pub fn distance(a: Vector, b: Vector) -> F64 { (a.x - b.x).hypot(a.y - b.y) }

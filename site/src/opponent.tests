@@ -4,6 +4,7 @@ import test_tabs { becomes_true, css, open_tab, wait }
 
 import ./computer { Level }
 import ./driving { open_series, pull_for }
+import ./fakes { KnownSeeds }
 import ./samples { free_play, lively_game }
 import ./side { Side }
 import ./surface { Surface }
@@ -62,14 +63,8 @@ test "the shark takes its shot" {
 
 const fixed_seed = 7
 
-type FixedSeeds {}
-
-FixedSeeds is Seeds {
-  fn next(self) -> Int { fixed_seed }
-}
-
 test "the computer plays at the match's level, and its peg drifts as a person's does"
-    with Seeds = FixedSeeds {} {
+    with Seeds = KnownSeeds { seed: fixed_seed } {
   (level, surface) = (each(Level.all), each(Surface.all))
   var game = lively_game(3, 4)
   expect game.turn() == Side.blue

@@ -1,7 +1,7 @@
 import json
 import test_tabs { css, open_blank_tab, open_tab, wait }
 
-import ./driving { has_peg, open_game, open_series, pull_for, slide_to }
+import ./driving { has_peg, open_game, open_series, pull_for, saved_series, slide_to }
 import ./samples { at, free_play, game_after, sample_game, sample_tokens, ten_places }
 
 with test_tabs
@@ -92,7 +92,7 @@ test "on a worn table, the pegs drift from where they're aimed" {
     slide_to(tab, if id % 2 == 0 { :red } else { :blue }, F64(aim.x), F64(aim.y))
   }
 
-  after = json.decode<Series>(tab.stored(:session, "series") else panic("nothing was saved"))
+  after = saved_series(tab)
   misses = List.filled_by(aims.size, id => {
     peg = after.game.pegs[id] else panic("a peg was lost")
     F64(peg.x - aims[id].x).hypot(F64(peg.y - aims[id].y))

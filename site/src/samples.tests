@@ -55,7 +55,14 @@ pub fn game_after(places: [Point], tokens: List<Token> = sample_tokens) -> Game 
 // A finished game that has left just these pegs on the board.
 pub fn game_with(red: [Point], blue: [Point], tokens: List<Token>) -> Game {
   pegs = List.filled_by(10, id => if id % 2 == 0 { red.get(id / 2) } else { blue.get(id / 2) })
-  saved = json.fill(`{"tokens": ?, "first": ?, "pegs": ?}`, tokens, Side.red, pegs)
+  older_game(tokens, :red, pegs)
+}
+
+// The game as a page from before replays would have saved it.
+pub fn without_its_shots(game: Game) -> Game { older_game(game.tokens, game.first, game.pegs) }
+
+fn older_game(tokens: List<Token>, first: Side, pegs: List<Point?>) -> Game {
+  saved = json.fill(`{"tokens": ?, "first": ?, "pegs": ?}`, tokens, first, pegs)
   json.try_decode<Game>(saved) else panic("a game with no shots kept can be read")
 }
 
@@ -96,12 +103,6 @@ fn table_for(scores: [(Int, Int)]) -> List<Token> {
   }
 
   tokens
-}
-
-// The game as a page from before replays would have saved it.
-pub fn without_its_shots(game: Game) -> Game {
-  saved = json.fill(`{"tokens": ?, "first": ?, "pegs": ?}`, game.tokens, game.first, game.pegs)
-  json.try_decode<Game>(saved) else panic("an older game can still be read")
 }
 
 // A third of these are hard shots at a peg, and the rest stop somewhere on the board, so a game of

@@ -1,9 +1,7 @@
-import json
 import test_tabs { css, open_tab, wait }
 
-import ./driving { has_peg, open_game, open_series, pull_for, slide_to, tab_to }
+import ./driving { has_peg, open_game, open_series, pull_for, saved_series, slide_to, tab_to }
 import ./samples { free_play, match_after, sample_game }
-import ./series { Series }
 
 with test_tabs
 
@@ -51,7 +49,7 @@ test "a new match has the chosen computer and table, and none of the last one's 
   tab.click(css("#{surface.name}"))
   tab.click("Start match")
 
-  saved = json.decode<Series>(tab.stored(:session, "series") else panic("nothing was saved"))
+  saved = saved_series(tab)
   expect saved.computer == level and saved.surface == surface
   expect tab.count(css(".wins")) == 0
 }

@@ -1,5 +1,6 @@
 import random
 
+import ./model { distance }
 import ./samples { at, lively_game, lively_shot }
 import ./shot { Forward }
 
@@ -101,8 +102,6 @@ fn lively_slide(seed: Int, taken: u8) -> Slide {
   Slide(game.pegs, game.owner(game.pegs.size), lively_shot(game, edit rng))
 }
 
-fn gap(a: Vector, b: Vector) -> F64 { (a.x - b.x).hypot(a.y - b.y) }
-
 // Pegs touch at 52, but can start a little closer, since they rest at whole numbers.
 const closest = 50.0
 
@@ -120,13 +119,13 @@ test "a peg changes course only by touching another, and falls only off the pape
     var struck = List<Body>()
     if leg.incident is :knock((a, b), _, _) {
       struck = leg.bodies.filter(body => (body.id == a or body.id == b) and not body.is_lost)
-      expect struck.size == 2 and closest < gap(struck[0].place, struck[1].place) < 52.001
+      expect struck.size == 2 and closest < distance(struck[0].place, struck[1].place) < 52.001
     }
 
     for j, body in leg.bodies {
       before = last.bodies[j]
       elapsed = if before.is_lost { 0.0 } else { leg.start - last.start }
-      expect gap(body.place, before.place + before.velocity * elapsed) < 0.001
+      expect distance(body.place, before.place + before.velocity * elapsed) < 0.001
       expect body.velocity == before.velocity or struck.has(body) or leg.start == 1.0
       expect body.is_lost == before.is_lost or (body.is_lost and not is_clear_of_edges(body.place))
     }
@@ -147,7 +146,7 @@ test "a peg in play never overlaps another, and never comes back from beyond an 
         expect body.place.x.abs() < 450.501 and body.place.y.abs() < 350.501
       }
 
-      for other in bodies[..i] { expect gap(body.place, other.place) > closest }
+      for other in bodies[..i] { expect distance(body.place, other.place) > closest }
     }
   }
 }

@@ -1,9 +1,9 @@
 // Swapping the table, as a person meets it on the page.
-import json
 import test_tabs { BrowserTab, becomes_true, css, open_tab, wait }
 
 import ./computer { Level, choose_shot }
-import ./driving { open_game, open_replay, open_series, pull_for, ring_quarter }
+import ./driving { open_game, open_replay, open_series, pull_for, ring_quarter, saved_series }
+import ./fakes { KnownSeeds }
 import ./game { Game }
 import ./layout { print_tokens }
 import ./model { model_haul }
@@ -16,10 +16,6 @@ import ./words
 
 with test_tabs
 
-fn saved_match(tab: BrowserTab) -> Series {
-  json.decode<Series>(tab.stored(:session, "series") else panic("nothing was saved"))
-}
-
 // Whether these tokens are drawn, each in its place, and no others.
 fn shows(tab: BrowserTab, tokens: [Token]) -> Bool {
   tab.count(css(".token")) == tokens.size and tokens.all(token => {
@@ -30,10 +26,10 @@ fn shows(tab: BrowserTab, tokens: [Token]) -> Bool {
 
 test "each press gives a new table for the same game, and a reload shows the last" {
   tab = open_tab("/")
-  var seen: List<List<Token>> = [saved_match(tab).game.tokens]
+  var seen: List<List<Token>> = [saved_series(tab).game.tokens]
   for _ in 0..3 {
     tab.click("Swap table")
-    tokens = saved_match(tab).game.tokens
+    tokens = saved_series(tab).game.tokens
     expect not seen.has(tokens) and tokens.size == 24 and shows(tab, tokens)
     expect tokens.all(token => {
       tokens.has(Token { ..token, center: at(-token.center.x, -token.center.y) })
@@ -43,7 +39,7 @@ test "each press gives a new table for the same game, and a reload shows the las
   }
 
   for _ in 0..2 {
-    expect shows(tab, seen[3]) and saved_match(tab) == Series(seen[3], Level.regular, :worn, :two)
+    expect shows(tab, seen[3]) and saved_series(tab) == Series(seen[3], Level.regular, :worn, :two)
     expect tab.is_visible("Game 1 of 2") and tab.is_visible("Your shot")
     expect tab.count(css(".hand i")) == 10 and tab.count(css(".spent")) == 0
     tab.click("Scorecard")
@@ -57,14 +53,14 @@ test "a swap in game 3 leaves the scorecard and the earlier replays as they were
   series = match_after(:four, [(12, 5), (3, 8)])
   tab = open_series(series)
   tab.click("Next game")
-  before = saved_match(tab).game.tokens
+  before = saved_series(tab).game.tokens
   tab.click("Swap table")
   expect tab.count(css(".token")) == 24 and not shows(tab, before)
   expect tab.is_visible("Game 3 of 4") and tab.is_visible("Red’s shot")
   tab.click("Scorecard")
   expect tab.texts(css(".standings dd")) == ["1 win", "Total 15", "1 win", "Total 13"]
   tab.click("Close")
-  expect saved_match(tab).earlier_games == series.finished_games(is_counted: true)
+  expect saved_series(tab).earlier_games == series.finished_games(is_counted: true)
   for (number, red, blue) in [(1, "12", "5"), (2, "3", "8")] {
     open_replay(tab, number)
     for _ in 0..10 { tab.press("right") }
@@ -82,16 +78,8 @@ test "the second game of a pair has no swap" {
   }
 }
 
-shared type SetSeeds { seed: Int = 1 }
-
-SetSeeds is Seeds {
-  fn next(edit self) -> Int { @seed }
-}
-
-fn SetSeeds.change_to(edit self, seed: Int) { @seed = seed }
-
 test "the computer lines up again, and takes one shot, which it chose for the new table"
-    with Seeds = SetSeeds {} {
+    with Seeds = KnownSeeds { seed: 1 } {
   tab = open_series(free_play(sample_game(10), computer: Level.regular))
   tab.click("Next table")
   expect becomes_true(2s, () => tab.count(css(".spring")) == 1)
@@ -106,7 +94,7 @@ test "the computer lines up again, and takes one shot, which it chose for the ne
 
   plan = choose_shot(Game(print_tokens(2), :blue), :blue, :regular, :polished, 2)
   expect plan != choose_shot(Game(print_tokens(1), :blue), :blue, :regular, :polished, 2)
-  game = saved_match(tab).game
+  game = saved_series(tab).game
   expect game.tokens == print_tokens(2) and game.shots == [plan]
 }
 
@@ -135,7 +123,8 @@ test "lifting a finger that was pulling before a swap doesn't shoot" {
   expect tab.count(css(".token")) == 24 and tab.count(css(".spring, .spent")) == 0
 }
 
-test "quick presses all count, by mouse, touch or keys" with Seeds = CountingSeeds {} {
+test "quick presses all count, by mouse, touch or keys"
+    with Seeds = KnownSeeds { seed: 1, step: 1 } {
   tab = open_series(free_play(sample_game(0)), is_touched: true)
   tab.double_click("Swap table")
   for _ in 0..2 { tab.tap("Swap table") }
@@ -146,15 +135,6 @@ test "quick presses all count, by mouse, touch or keys" with Seeds = CountingSee
   // The keys go on to the table from there.
   for key in ["right", "space"] { tab.press(key) }
   expect shows(tab, print_tokens(6)) and tab.count(css(".spent")) == 1
-}
-
-shared type CountingSeeds { given: Int = 0 }
-
-CountingSeeds is Seeds {
-  fn next(edit self) -> Int {
-    @given += 1
-    @given
-  }
 }
 
 test "a double click on the button that was there before doesn't swap the table" {
@@ -174,7 +154,7 @@ test "it's too late from the moment that the first shot is let go, even if it's 
   expect tab.is_visible("Swap table")
   tab.pointer_up()
   expect not becomes_true(5s, () => tab.is_visible("Swap table"))
-  expect saved_match(tab).game.pegs == [none]
+  expect saved_series(tab).game.pegs == [none]
   tab.reload()
   expect tab.is_visible("Blue’s shot") and not tab.is_visible("Swap table")
 }
@@ -183,10 +163,10 @@ test "a replay shows the table that was played, and there's no swap while it's o
   set_time_limit(120s)
   tab = open_game(sample_game(0))
   tab.click("Swap table")
-  swapped = saved_match(tab).game
+  swapped = saved_series(tab).game
   for id in 0..10 { ring_quarter(tab, swapped, id) }
   wait(10s)
-  scores = Side.all.map(side => words.points(model_haul(saved_match(tab).game, side).sum()))
+  scores = Side.all.map(side => words.points(model_haul(saved_series(tab).game, side).sum()))
   expect swapped.tokens.size == 24 and scores != ["0", "0"]
   for is_next_begun in [false, true] {
     if is_next_begun { tab.click("Next table") }

@@ -1,6 +1,6 @@
 import test_tabs { BrowserTab, becomes_true, css, wait }
 
-import ./driving { has_peg, open_game, pull_for }
+import ./driving { drawn_place, has_peg, open_game, pull_for }
 import ./game { Game }
 import ./model { is_ringed }
 import ./point { Point }
@@ -87,12 +87,7 @@ test "two neighbors on one band each have a label of their own, whichever way up
 
 // Where the middle of the table's one value is drawn, to the nearest unit.
 fn value_middle(tab: BrowserTab) -> Point {
-  moved = tab.attribute(css(".value"), "transform") else panic("a value has a place")
-  [x, y] = moved["translate(".size..moved.size - 1].split(',').list().map(number => {
-    number.to_float()?.round().to_int() else panic("it's a number")
-  }) else panic("it has two")
-
-  at(x, y)
+  drawn_place(tab, ".value").nearest_point() else panic("it's on the board")
 }
 
 test "a value stays inside a narrow band that scores it" {

@@ -1,6 +1,6 @@
 import test_tabs { css, role, wait }
 
-import ./driving { open_series, ring_quarter }
+import ./driving { expect_to_fit, open_series, ring_quarter }
 import ./samples { match_after }
 
 with test_tabs
@@ -14,13 +14,8 @@ test "with storage full, the warning, the verdict and Next game can all be seen 
   wait(10s)
   for (width, height) in [(1280, 800), (390, 664), (320, 568), (568, 280)] {
     tab.resize(width, height)
-    boxes = [role(:alert), css("strong", text: "Red wins by 5"), "Next game"].map(
-      target => tab.bounding_box(target)
-    )
-    for i, box in boxes {
-      expect (width, height, boxes[..i].filter(other => box.overlaps(other))) == (width, height, [])
-      expect 0.0 <= box.y <= F64(height) - box.height
-    }
+    targets = [role(:alert), css("strong", text: "Red wins by 5"), "Next game"]
+    expect_to_fit(targets.map(target => tab.bounding_box(target)), width, height)
   }
 
   tab.click("Next game")
