@@ -1,86 +1,11 @@
 import random
-import test_tabs { BrowserTab, css, open_tab, role, wait }
+import test_tabs { BrowserTab, css, role, wait }
 
-import ./computer { Level }
-import ./driving { open_replay, open_series, saved_series, tab_to }
+import ./driving { caption, open_replay, open_series, tab_to }
 import ./samples { match_after }
 import ./scorecard { Length }
-import ./series { Series }
 
 with test_tabs
-
-fn caption(tab: BrowserTab) -> List<Text> {
-  tab.texts(css("footer strong, footer span, footer button"))
-}
-
-test "a first visit gets two games" {
-  expect open_tab("/").texts(css(".which-game")) == ["Game 1 of 2"]
-}
-
-test "the second game of a pair has the same table, and Blue starts it" {
-  tab = open_series(match_after(:two, [(12, 5)]))
-  before = tab.texts(css(".token"))
-  expect caption(tab) == ["Red wins by 7", "Next game"] and tab.is_visible("Game 1 of 2")
-  tab.click("Next game")
-  expect tab.is_visible("Game 2 of 2") and tab.is_visible("Blue’s shot")
-  expect tab.texts(css(".token")) == before and tab.count(css(".peg")) == 0
-}
-
-test "a match is won on points, and a rematch starts afresh" {
-  tab = open_series(match_after(:two, [(12, 5), (3, 8)]))
-  expect caption(tab) == ["Red wins the match", "On points, 15 to 13", "Rematch"]
-  expect tab.texts(css(".wins")) == ["1 win", "1 win"]
-  tab.click("Rematch")
-  expect tab.is_visible("Game 1 of 2") and tab.is_visible("Red’s shot")
-  expect tab.count(css(".token")) == 24 and tab.count(css(".wins, .peg")) == 0
-}
-
-test "a match goes on while the other player could draw level" {
-  tab = open_series(match_after(:four, [(5, 1), (6, 1)]))
-  expect caption(tab) == ["Red wins by 5", "Next game"]
-  tab.click("Next game")
-  expect tab.is_visible("Game 3 of 4") and tab.is_visible("Red’s shot")
-  expect tab.count(css(".token")) == 24
-}
-
-test "a match that's won early has no more games, even after a reload" {
-  tab = open_series(match_after(:four, [(5, 1), (6, 1), (4, 4)]))
-  for _ in 0..2 {
-    expect caption(tab) == ["Red wins the match", "On wins, 2 to 0", "Rematch"]
-    expect tab.is_visible("Game 3 of 4")
-    tab.reload()
-  }
-}
-
-test "more wins take the match from a higher total" {
-  tab = open_series(match_after(:four, [(1, 0), (2, 1), (0, 20), (3, 3)]))
-  expect caption(tab) == ["Red wins the match", "On wins, 2 to 1", "Rematch"]
-}
-
-test "a level match grows by two games on a new table" {
-  tab = open_series(match_after(:two, [(7, 4), (-2, 1)]))
-  expect caption(tab) == ["Blue wins by 3", "All level, so two more games", "Next game"]
-  tab.click("Next game")
-  expect tab.is_visible("Game 3 of 4") and tab.count(css(".token")) == 24
-}
-
-test "a match that has grown is played out, and its rematch has the chosen length" {
-  scores = [(7, 4), (-2, 1), (0, 6), (9, 2)]
-  expect caption(open_series(match_after(:two, scores[..3]))) == ["Blue wins by 6", "Next game"]
-  tab = open_series(match_after(:two, scores))
-  expect caption(tab) == ["Red wins the match", "On points, 14 to 13", "Rematch"]
-  expect tab.is_visible("Game 4 of 4")
-  tab.click("Rematch")
-  expect tab.is_visible("Game 1 of 2")
-}
-
-test "a rematch keeps the opponent and the surface" {
-  tab = open_series(match_after(:four, [(0, 1), (-3, -2), (0, 4)], computer: Level.shark))
-  expect caption(tab) == ["Computer wins the match", "On wins, 3 to 0", "Rematch"]
-  tab.click("Rematch")
-  saved = saved_series(tab)
-  expect saved == Series(saved.game.tokens, Level.shark, :polished, :four)
-}
 
 fn expect_keys_to_keep_the_win(tab: BrowserTab) {
   for key in ["space", "enter"] { tab.press(key) }

@@ -84,3 +84,8 @@ pub fn expect_to_fit(boxes: [BoundingBox], width: Int, height: Int) {
     expect 0.0 <= box.x <= F64(width) - box.width and 0.0 <= box.y <= F64(height) - box.height
   }
 }
+
+// What the line under the table says, and then its buttons.
+pub fn caption(tab: BrowserTab) -> List<Text> {
+  tab.texts(css("footer strong, footer span, footer button"))
+}

@@ -1,12 +1,55 @@
-import test_tabs { BrowserTab, css, open_blank_tab, role, wait }
+import json
+import test_tabs { BrowserTab, css, open_blank_tab, open_tab, role, wait }
 
 import ./computer { Level }
-import ./driving { open_series, slide_to }
-import ./samples { match_after }
+import ./driving { has_peg, open_game, open_series, pull_for, slide_to }
+import ./samples { free_play, match_after, sample_game }
 
 with test_tabs
 
 const refusal = "This match can’t go on"
+
+test "reloading keeps a table that hasn't been played on" {
+  tab = open_tab("/")
+  before = tab.texts(css(".token"))
+  tab.reload()
+  expect tab.texts(css(".token")) == before
+}
+
+test "reloading in the middle of a slide doesn't take the shot back" {
+  tab = open_game(sample_game(2))
+  pull_for(tab, :red, 0.0, 100.0)
+  tab.pointer_up()
+  tab.reload()
+  expect has_peg(tab, :red, 0, 100) and has_peg(tab, :blue, 300, -140)
+  expect tab.is_visible(css(".launcher.blue"))
+}
+
+test "a save that can't be read gives a new game" {
+  tab = open_blank_tab()
+  tab.store(:session, "series", `{"game": 3}`)
+  tab.visit("/")
+  expect tab.count(css(".token")) == 24
+}
+
+test "a save with an eleventh peg, a place off the board or too high a value gives a new game" {
+  (right, wrong) =
+    each((`"pegs":[`, `"pegs":[null,`), (`"x":-300`, `"x":-451`), (`"value":9`, `"value":10`))
+
+  text = json.encode(free_play(sample_game(10), surface: :worn))
+  tab = open_blank_tab()
+  tab.store(:session, "series", text.replace(right, wrong))
+  tab.visit("/")
+  expect tab.count(css(".token")) == 24 and tab.count(css(".peg")) == 0
+}
+
+test "another tab has a match of its own" {
+  first = open_game(sample_game(4))
+  second = open_tab("/")
+  expect second.count(css(".peg")) == 0
+  first.reload()
+  expect first.count(css(".peg")) == 4
+}
 
 test "a match whose latest change wasn't saved can be read after a reload, but not played on" {
   (shots, button) = each((0, "Swap table"), (10, "Next game"))

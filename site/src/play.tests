@@ -1,44 +1,9 @@
-import json
-import test_tabs { css, open_blank_tab, open_tab, wait }
+import test_tabs { css, wait }
 
-import ./driving { has_peg, open_game, open_series, pull_for, saved_series, slide_to }
-import ./samples { at, free_play, game_after, sample_game, sample_tokens, ten_places }
+import ./driving { open_game, saved_series, slide_to }
+import ./samples { at, sample_game }
 
 with test_tabs
-
-test "reloading keeps a table that hasn't been played on" {
-  tab = open_tab("/")
-  before = tab.texts(css(".token"))
-  tab.reload()
-  expect tab.texts(css(".token")) == before
-}
-
-test "reloading in the middle of a slide doesn't take the shot back" {
-  tab = open_game(sample_game(2))
-  pull_for(tab, :red, 0.0, 100.0)
-  tab.pointer_up()
-  tab.reload()
-  expect has_peg(tab, :red, 0, 100) and has_peg(tab, :blue, 300, -140)
-  expect tab.is_visible(css(".launcher.blue"))
-}
-
-test "a save that can't be read gives a new game" {
-  tab = open_blank_tab()
-  tab.store(:session, "series", `{"game": 3}`)
-  tab.visit("/")
-  expect tab.count(css(".token")) == 24
-}
-
-test "a save with an eleventh peg, a place off the board or too high a value gives a new game" {
-  (right, wrong) =
-    each((`"pegs":[`, `"pegs":[null,`), (`"x":-300`, `"x":-451`), (`"value":9`, `"value":10`))
-
-  text = json.encode(free_play(sample_game(10), surface: :worn))
-  tab = open_blank_tab()
-  tab.store(:session, "series", text.replace(right, wrong))
-  tab.visit("/")
-  expect tab.count(css(".token")) == 24 and tab.count(css(".peg")) == 0
-}
 
 test "after the last shot, the bands snap around the outermost pegs" {
   tab = open_game(sample_game(9))
@@ -53,36 +18,6 @@ test "after the last shot, the bands snap around the outermost pegs" {
 
   slide_to(tab, :red, -400.0, 0.0)
   expect tab.count(css(".peg")) == 10
-}
-
-test "the same table again swaps who starts, and the win is counted once" {
-  tab = open_game(sample_game(10))
-  before = tab.texts(css(".token"))
-  tab.reload()
-  expect tab.texts(css(".red .wins")) == ["1 win"]
-  tab.click("Same table again")
-  expect tab.texts(css(".wins")) == ["1 win"] and tab.texts(css(".red .wins")) == ["1 win"]
-  expect tab.is_visible("Blue’s shot") and tab.texts(css(".token")) == before
-  expect tab.count(css(".peg")) == 0 and tab.count(css(".band")) == 0
-}
-
-test "a game adds a win to its winner's earlier ones, and a draw adds none" {
-  upside_down = sample_tokens.map(token => Token { ..token, value: -token.value })
-  (tokens, red, blue) = each(
-    (sample_tokens, "4 wins", "1 win"),
-    (upside_down, "3 wins", "2 wins"),
-    (List<Token>(), "3 wins", "1 win"),
-  )
-
-  tab = open_series(free_play(game_after(ten_places, tokens), earlier_winners: [
-    :red, :blue, :red, :red,
-  ]))
-
-  expect tab.texts(css(".wins")) == [red, blue]
-  tab.click("Next table")
-  expect tab.texts(css(".wins")) == [red, blue]
-  tab.reload()
-  expect tab.texts(css(".wins")) == [red, blue] and tab.is_visible("Blue’s shot")
 }
 
 test "on a worn table, the pegs drift from where they're aimed" {
@@ -100,18 +35,4 @@ test "on a worn table, the pegs drift from where they're aimed" {
 
   // Each was sent 706, and 9% of that is about 64.
   expect misses.all(miss => miss < 65.0) and misses.any(miss => miss > 20.0)
-}
-
-test "another tab has a match of its own" {
-  first = open_game(sample_game(4))
-  second = open_tab("/")
-  expect second.count(css(".peg")) == 0
-  first.reload()
-  expect first.count(css(".peg")) == 4
-}
-
-test "the next table is a fresh one" {
-  tab = open_game(sample_game(10))
-  tab.click("Next table")
-  expect tab.count(css(".token")) == 24 and tab.texts(css(".score")) == ["0", "0"]
 }

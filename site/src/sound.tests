@@ -1,4 +1,4 @@
-import test_tabs { css, wait }
+import test_tabs { css, open_tab, wait }
 
 import ./driving { open_game, slide_to }
 import ./fakes { Ear }
@@ -45,4 +45,12 @@ test "the first shot after the page loads is heard, however it's taken" {
   }
 
   expect Speaker.pitches == launch_pitches
+}
+
+test "muting the sound outlasts a reload" {
+  tab = open_tab("/")
+  expect tab.attribute("Mute", "aria-pressed") == "false"
+  tab.click("Mute")
+  tab.reload()
+  expect tab.attribute("Mute", "aria-pressed") == "true"
 }

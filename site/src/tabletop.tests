@@ -1,4 +1,4 @@
-import test_tabs { BrowserTab, becomes_true, css, wait }
+import test_tabs { BrowserTab, becomes_true, css, open_tab, wait }
 
 import ./driving { drawn_place, has_peg, open_game, pull_for }
 import ./game { Game }
@@ -9,6 +9,12 @@ import ./scoring { Token }
 import ./shot { Shot }
 
 with test_tabs
+
+test "the table is printed with prizes and penalties" {
+  tab = open_tab("/")
+  expect tab.count(css(".prize")) == 16 and tab.count(css(".penalty")) == 8
+  expect tab.count(css(".token", text: "+5")) == 2 and tab.count(css(".token", text: "−6")) == 2
+}
 
 test "tokens and tints are drawn where the rules have them" {
   tab = open_game(sample_game(6))
