@@ -56,6 +56,19 @@ test "on a phone, Red pulls down to shoot up the screen" {
   expect has_peg(tab, :red, -36, 20)
 }
 
+test "turning the phone drops a pull, and leaves the peg where it was on the rail" {
+  tab = open_tab("/")
+  tab.resize(844, 390)
+  tab.finger_down(css("#table"), -506.0, 100.0)
+  tab.finger_move(css("#table"), -600.0, 100.0)
+  expect tab.count(css(".spring")) == 1
+  tab.resize(390, 844)
+  expect tab.count(css(".spring")) == 0
+  tab.finger_up()
+  expect tab.count(css(".peg, .spent")) == 0 and tab.is_visible("Swap table")
+  expect tab.attribute(css(".launcher.red"), "transform") == "translate(-506.0,100.0)"
+}
+
 test "lifting a finger that was pulling in the last match doesn't shoot in the new one" {
   tab = open_game(sample_game(1))
   tab.finger_down(css("#table"), 506.0, 0.0)

@@ -1,5 +1,5 @@
 import json
-import test_tabs { BrowserTab, css, open_blank_tab, open_tab, role, wait }
+import test_tabs { BrowserTab, TabStorageArea, css, open_blank_tab, open_tab, role, wait }
 
 import ./computer { Level }
 import ./driving { has_peg, open_game, open_series, pull_for, slide_to }
@@ -30,6 +30,7 @@ test "a save that can't be read gives a new game" {
   tab.store(:session, "series", `{"game": 3}`)
   tab.visit("/")
   expect tab.count(css(".token")) == 24
+  expect tab.stored(:session, "series.unread") == `{"game": 3}`
 }
 
 test "a save with an eleventh peg, a place off the board or too high a value gives a new game" {
@@ -75,6 +76,31 @@ test "a match whose latest change wasn't saved can be read after a reload, but n
   expect tab.is_visible("Game 1 of 4") and tab.is_visible("Your shot")
 }
 
+test "a rematch that wasn't saved leaves the won match to be read, with no Rematch" {
+  tab = open_series(match_after(:two, [(5, 0), (5, 0)]))
+  tab.set_storage_full(true)
+  tab.click("Rematch")
+  expect tab.is_visible("Game 1 of 2") and tab.count(role(:alert)) == 1
+  tab.reload()
+  expect tab.is_visible(refusal) and not tab.is_visible("Rematch")
+  tab.click("Scorecard")
+  expect tab.count(css("tbody tr")) == 2 and tab.texts(css(".verdict b")) == ["Red wins the match"]
+  for name in ["Close", "New match", "Start match"] { tab.click(name) }
+  expect tab.is_visible("Game 1 of 2") and tab.is_visible("Red’s shot")
+}
+
+test "a Mute that wasn't saved is forgotten, and doesn't stop the match" {
+  tab = open_game(sample_game(0))
+  tab.set_storage_full(true)
+  tab.click("Mute")
+  expect tab.count(role(:alert)) == 1
+  tab.set_storage_full(false)
+  tab.reload()
+  expect tab.attribute("Mute", "aria-pressed") == "false" and tab.count(role(:alert)) == 0
+  slide_to(tab, :red, 0.0, 100.0)
+  expect has_peg(tab, :red, 0, 100)
+}
+
 test "full storage costs nothing if the match hasn't changed, or if a later save works" {
   tab = open_series(match_after(:two, [(5, 0)], last_shots: 0))
   tab.set_storage_full(true)
@@ -117,4 +143,51 @@ test "a duplicate that's slow to load has none of its original's later shots" {
   slide_to(original, :red, 0.0, 100.0)
   duplicate.visit("/")
   expect duplicate.count(css(".peg")) == 0 and duplicate.is_visible("Red’s shot")
+}
+
+// People's browsers hold saves like these, so they're written out and owe nothing to today's code.
+const before_the_shot = `{"game":{"tokens":[{"center":{"x":-250,"y":-200},"value":5}],`
+  + `"first":"red","pegs":[],"shots":[]},`
+  + `"surface":"polished","length":"two","earlier_games":[],"earlier_winners":[]}`
+
+const after_the_shot = `{"game":{"tokens":[{"center":{"x":-250,"y":-200},"value":5}],`
+  + `"first":"red","pegs":[{"x":0,"y":100}],"shots":[{"lane":100,"forward":506,"sideways":0}]},`
+  + `"surface":"polished","length":"two","earlier_games":[],"earlier_winners":[]}`
+
+fn return_to_tab_a(showing: Str, spare: Str?) -> BrowserTab {
+  tab = open_blank_tab()
+  tab.store(:session, "tab", "a")
+  tab.store(:session, "showing", showing)
+  tab.store(:session, "revision", "000000000001000")
+  tab.store(:session, "series", before_the_shot)
+  tab.store(:local, "revision/a", "000000000002000")
+  tab.store(:local, "spare/a", spare)
+  tab.visit("/")
+  tab
+}
+
+fn all_stored(tab: BrowserTab, area: TabStorageArea) -> List<Text> {
+  tab.stored_keys(area).sorted().map(key => "{key} = {tab.stored(area, key) else ""}")
+}
+
+test "a newer spare is opened, and everything is stored under the same keys in the same forms" {
+  tab = return_to_tab_a("n", after_the_shot)
+  expect tab.is_visible("Game 1 of 2") and tab.is_visible("Blue’s shot")
+  expect tab.count(css(".peg")) == 1
+  expect all_stored(tab, :session)
+    == ["revision = 000000000002000", "series = {after_the_shot}", "showing = y", "tab = a"]
+  expect all_stored(tab, :local)
+    == ["revision/a = 000000000002000", "showing/a = y", "spare/a = {after_the_shot}"]
+}
+
+test "a newer revision whose spare has gone can't be played on" {
+  tab = return_to_tab_a("n", none)
+  expect tab.count(css(".peg")) == 0 and tab.is_visible(refusal)
+}
+
+test "a tab whose page never left takes a new id, and names it as the old one's heir" {
+  tab = return_to_tab_a("y", after_the_shot)
+  id = tab.stored(:session, "tab") else panic("it has an id")
+  expect id != "a" and tab.stored(:local, "heir/a") == id
+  expect tab.count(css(".peg")) == 0 and tab.stored(:local, "spare/{id}") == before_the_shot
 }

@@ -41,6 +41,14 @@ test "Escape abandons a pull" {
   expect tab.count(css(".spent")) == 0
 }
 
+test "Tab drops an aim, and spends no peg" {
+  tab = open_game(sample_game(0))
+  tab.press("right")
+  expect tab.count(css(".guide")) == 1
+  tab.press("tab")
+  expect tab.count(css(".guide, .spent")) == 0 and tab.is_visible("Red’s shot")
+}
+
 test "an aim doesn't carry over into a new match" {
   tab = open_game(sample_game(1))
   tab.press("left")

@@ -1,8 +1,8 @@
 // How a match goes from game to game and is won, as a person meets it on the page.
-import test_tabs { css, open_tab }
+import test_tabs { css, open_tab, wait }
 
 import ./computer { Level }
-import ./driving { caption, open_game, open_series, saved_series }
+import ./driving { caption, open_game, open_series, ring_quarter, saved_series }
 import ./samples { free_play, game_after, match_after, sample_game, sample_tokens, ten_places }
 import ./scoring { Token }
 import ./series { Series }
@@ -58,6 +58,21 @@ test "a level match grows by two games on a new table" {
   expect caption(tab) == ["Blue wins by 3", "All level, so two more games", "Next game"]
   tab.click("Next game")
   expect tab.is_visible("Game 3 of 4") and tab.count(css(".token")) == 24
+}
+
+test "a match of draws grows a second time" {
+  series = match_after(:two, List.filled(4, (5, 5)), last_shots: 9)
+  tab = open_series(series)
+  ring_quarter(tab, series.game, 9)
+  wait(10s)
+  expect tab.is_visible("Game 4 of 6")
+  expect caption(tab) == ["It’s a draw", "All level, so two more games", "Next game"]
+  tab.click("Next game")
+  expect tab.is_visible("Game 5 of 6") and tab.is_visible("Red’s shot")
+  expect tab.is_visible("Swap table")
+  tab.click("Scorecard")
+  expect tab.count(css("tbody tr")) == 4 and tab.count(css("td", text: "Draw")) == 4
+  expect tab.texts(css(".standings dd")) == ["0 wins", "Total 20", "0 wins", "Total 20"]
 }
 
 test "a match that has grown is played out, and its rematch has the chosen length" {

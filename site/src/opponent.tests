@@ -51,6 +51,16 @@ test "a new match drops the shot that the computer was lining up" {
   expect tab.is_visible("Your shot") and tab.count(css(".spent")) == 0
 }
 
+test "the computer takes its shot behind the scorecard, which stays open" {
+  tab = open_tab("/")
+  for key in ["right", "space"] { tab.press(key) }
+  tab.click("Scorecard")
+  expect tab.count(css(".blue .spent")) == 0
+  wait(10s)
+  expect tab.count(css(".blue .spent")) == 1 and tab.texts(css("footer strong")) == ["Your shot"]
+  expect tab.texts(css("dialog h2")) == ["Scorecard"]
+}
+
 test "the shark takes its shot" {
   tab = open_tab("/")
   tab.click("New match")

@@ -91,6 +91,21 @@ test "two neighbors on one band each have a label of their own, whichever way up
   }
 }
 
+test "a center on a band is labeled out, and pegs in a line get no label" {
+  red = [at(-200, -100), at(200, -100), at(0, 200)]
+  blue = [at(300, 0), at(350, 0), at(400, 0)]
+  tokens = [
+    Token { center: at(0, -100), value: 5 },
+    Token { center: at(0, 0), value: 2 },
+    Token { center: at(320, 0), value: 3 },
+  ]
+
+  tab = open_game(game_with(red, blue, tokens))
+  expect tab.is_visible("Red wins by 2") and tab.texts(css(".score")) == ["2", "0"]
+  expect tab.texts(css(".tag")) == ["out"] and tab.texts(css(".red > .tag")) == ["out"]
+  expect tab.count(css(".stem[points^='0.0,-100.0 ']")) == 1
+}
+
 // Where the middle of the table's one value is drawn, to the nearest unit.
 fn value_middle(tab: BrowserTab) -> Point {
   drawn_place(tab, ".value").nearest_point() else panic("it's on the board")
