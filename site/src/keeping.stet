@@ -1,125 +1,129 @@
 // Keeps each tab's match from one visit to the next.
 //
-// The match is saved in session storage, which belongs to the tab. But Back can bring back an
-// earlier visit just as it was, and if another site came between, Chromium shows that visit the
-// session storage of its own time too, even after a reload. Local storage doesn't stay behind like
-// that, so a spare copy goes there, under the tab's id.
+// The tab's own copy is in session storage. But Back can bring back an earlier visit just as it
+// was, and if another site came between, Chromium shows that visit the session storage of its own
+// time too, even after a reload. Local storage doesn't stay behind like that, so a spare copy goes
+// there. Each copy has a revision, and a visit takes the latest whenever it's shown.
+//
+// stored.stet lists the keys.
+import browser
 import json
-import page { StorageArea }
-import storage
 
+import ./own_copy
 import ./series { Series }
+import ./spare
 import ./this_tab
 
 // A visit is `behind` if its tab has got further with the match, and no copy of that can be had.
 pub type Standing = unchecked | current | behind
 
-// The match that's under `match_key` is of the revision that's under `revision_key`. If a change
-// can't be saved, one of the two is removed, so that the older match never passes for the latest.
-data Shelf { area: StorageArea, match_key: Text, revision_key: Text }
-
-const own_shelf = Shelf { area: :session, match_key: "series", revision_key: "revision" }
-
-live saved = storage.slot<Series?>("series", none, area: :session, shows_notice: false)
-pub live last_saved = @saved.value
-
 pub var standing = Standing.unchecked
 
-var is_saved = true
-var is_spared = true
-pub live has_failed = not @is_saved or not @is_spared
+// The revision of the latest change that this visit knows of.
+var revision = own_copy.revision() else 0
 
-// A revision is the time of a change, in milliseconds. `shown_at` is none while the page is away.
-var revision = own_shelf.revision() else 0
+// It's none while the page is away.
 var shown_at: Int? = none
 
-pub fn note_arrival() {
-  this_tab.arrive()
+var is_own_copy_saved = true
+var is_spare_saved = true
+pub live has_failed = not @is_own_copy_saved or not @is_spare_saved
+
+// A visit opens with this match, and then catches up.
+pub live last_saved = own_copy.last_known
+
+// Calls `take_up` whenever the tab turns out to have a newer match than this visit's.
+// These are listeners since a task that waited for the events might not wake before the page froze.
+pub fn follow_visits(take_up: later nonblocking fn(Series)) {
+  arrive()
+  catch_up(take_up)
+  window.on_pageshow(event => {
+    if event.persisted {
+      arrive()
+      catch_up(take_up)
+    }
+  })
+
+  // Another visit's last save can reach this one a moment after it's shown.
+  window.on_storage(_ => catch_up(take_up))
+
+  // "pagehide" can come after the next visit has begun, but some phones send nothing sooner.
+  window.on_beforeunload(_ => leave())
+  window.on_pagehide(_ => leave())
+}
+
+fn arrive() {
+  this_tab.sign_in()
   @shown_at = Clock.now().ms()
 }
 
 // Only the first call counts, since a later one could come after another visit has begun.
-pub fn note_leaving() {
-  if @shown_at is not none { this_tab.leave() }
+fn leave() {
+  if @shown_at is not none { this_tab.sign_out() }
   @shown_at = none
 }
 
-// Gives the tab's match if that's newer than this visit's.
-pub fn catch_up() -> Series? {
-  part_from_twin(try @shown_at)
+// Takes the latest copy if this visit lacks it. If that copy has gone, the visit is behind.
+fn catch_up(take_up: fn(Series)) {
+  shown_since = @shown_at else return
+  if has_twin(shown_since) { this_tab.take_new_id() }
   this_tab.hold_id()
 
-  // A tab that has an id has tried to save. If this visit didn't fail to, then another did.
-  has_missed_a_change = this_tab.id() is not none and own_shelf.revision() is none and @is_saved
-  var is_current = @standing != :behind and not has_missed_a_change
-  var newer: Series? = none
-  for shelf in [some(own_shelf), spare_shelf()].filter_map(shelf => shelf) {
-    shelved = shelf.revision() else continue
-    if shelved < @revision or (shelved == @revision and is_current) { continue }
-    (newer, @revision) = (shelf.series(), shelved)
-    is_current = newer is not none
+  latest = latest_revision()
+  if latest == @revision and not has_missed_a_change() {
+    @standing = :current
+  } else if copy_at(latest) is some(series) {
+    (@revision, @standing) = (latest, :current)
+    write(series)
+    take_up(series)
+  } else {
+    (@revision, @standing) = (latest, :behind)
   }
-
-  @standing = if is_current { :current } else { :behind }
-  if newer is some(series) { write(series) }
-  newer
 }
+
+// A tab that was duplicated while it showed another page shares its id. A change that's made while
+// this visit is showing can only be that twin's.
+fn has_twin(shown_since: Int) -> Bool {
+  spare_revision() is some(number) and number > max(@revision, shown_since)
+}
+
+fn latest_revision() -> Int {
+  max(@revision, max(own_copy.revision() else @revision, spare_revision() else @revision))
+}
+
+// A tab that has an id has tried to save. If the own copy has no revision, and this visit didn't
+// fail to save it, then another did.
+fn has_missed_a_change() -> Bool {
+  @standing == :behind
+    or (this_tab.id() is not none and own_copy.revision() is none and @is_own_copy_saved)
+}
+
+fn copy_at(number: Int) -> Series? {
+  if own_copy.revision() == number and own_copy.load() is some(series) { return series }
+  if spare_revision() == number { spare.load(try this_tab.id()) } else { none }
+}
+
+fn spare_revision() -> Int? { spare.revision(try this_tab.id()) }
 
 // A new match can be played, whatever became of the last one.
 pub fn start_afresh() { @standing = :current }
 
 pub fn save(series: Series) {
   // A page can begin to leave and then stay, as it does for a download.
-  if @shown_at is none { note_arrival() }
-  if @saved.value != series { @revision = max(@revision + 1, Clock.now().ms()) }
+  if @shown_at is none { arrive() }
+  if own_copy.last_known != series { @revision = max(@revision + 1, Clock.now().ms()) }
   write(series)
-}
-
-// A tab that was duplicated while it showed another page shares its id. A change that's made while
-// this visit is showing can only be that twin's.
-fn part_from_twin(shown_since: Int) {
-  shelved = spare_shelf()?.revision() else return
-  if shelved > max(@revision, shown_since) { this_tab.take_new_id() }
 }
 
 fn write(series: Series) {
   if this_tab.id() is none { this_tab.take_new_id() }
-  (@is_saved, @is_spared) = (write_own(series), write_spare(series))
+  @is_own_copy_saved = own_copy.write(series, @revision)
+  @is_spare_saved = write_spare_making_room(series)
 }
 
-fn write_own(series: Series) -> Bool {
-  if own_shelf.revision() == @revision { return true }
-  @saved.set(copy series)
-  own_shelf.set_revision(if @saved.has_failed { none } else { @revision })
-}
-
-fn write_spare(series: Series) -> Bool {
-  shelf = spare_shelf() else return false
-  if shelf.revision() == @revision and shelf.text() is not none { return true }
+fn write_spare_making_room(series: Series) -> Bool {
+  tab = this_tab.id() else return false
+  if spare.has(tab, @revision) { return true }
   text = json.encode(series)
-  if Storage.set(:local, shelf.match_key, text) and shelf.set_revision(@revision) { return true }
-
-  // Nothing tells a page that a tab has closed, so spares stay until their room is needed. Their
-  // revisions stay even then, so that a tab that's still open can tell when it's behind.
-  for key in Storage.keys(:local) {
-    if key.starts_with("spare/") { _ = Storage.set(:local, key, none) }
-  }
-
-  shelf.set_revision(@revision) and Storage.set(:local, shelf.match_key, text)
-}
-
-fn spare_shelf() -> Shelf? {
-  id = try this_tab.id()
-  Shelf { area: :local, match_key: "spare/{id}", revision_key: "revision/{id}" }
-}
-
-fn Shelf.text(self) -> Text? { Storage.get(@area, @match_key) }
-fn Shelf.series(self) -> Series? { json.try_decode<Series>(try @text()) }
-fn Shelf.revision(self) -> Int? { Storage.get(@area, @revision_key)?.to_int() }
-
-// A revision is always the same size, so it can be replaced even when storage is full.
-fn Shelf.set_revision(self, number: Int?) -> Bool {
-  if number is some(known) and Storage.set(@area, @revision_key, known.zero_pad(15)) { return true }
-  _ = Storage.set(@area, @revision_key, none)
-  false
+  spare.write(tab, text, @revision) or spare.clear_all_and_write(tab, text, @revision)
 }

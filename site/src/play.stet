@@ -1,5 +1,4 @@
 // The game that's in play, and how far the page has got in showing it.
-import browser
 import random
 
 import ./computer { Level }
@@ -55,29 +54,7 @@ task save {
   keeping.save(@series)
 }
 
-// These are listeners since a task that waited for the events might not wake before the page froze.
-task follow_visits {
-  arrive()
-  window.on_pageshow(event => {
-    if event.persisted { arrive() }
-  })
-
-  // Another visit's last save can reach this one a moment after it's shown.
-  window.on_storage(_ => catch_up())
-
-  // "pagehide" can come after the next visit has begun, but some phones send nothing sooner.
-  window.on_beforeunload(_ => keeping.note_leaving())
-  window.on_pagehide(_ => keeping.note_leaving())
-}
-
-fn arrive() {
-  keeping.note_arrival()
-  catch_up()
-}
-
-fn catch_up() {
-  if keeping.catch_up() is some(newer) { take_up(newer) }
-}
+task follow_visits { keeping.follow_visits(take_up) }
 
 fn take_up(take other: Series) {
   shoot.stop()

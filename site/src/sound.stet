@@ -3,8 +3,9 @@ import storage
 
 import ./slide { Incident }
 import ./speaker { Speaker, Tone }
+import ./stored
 
-live muting = storage.slot("muted", false, shows_notice: false)
+live muting = storage.slot(stored.muted_key, false, shows_notice: false)
 pub live is_muted = @muting.value
 pub live is_unsaved = @muting.has_failed
 

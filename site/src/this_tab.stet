@@ -6,46 +6,46 @@
 // counts only if that id's page never left. An original that's still showing disowns it.
 import page
 
+import ./stored
+
 var is_new_visit = true
 
-// It's none until the tab has tried to save.
-pub fn id() -> Text? { Storage.get(:session, "tab") }
+pub fn id() -> Text? { stored.tab_id.get() }
 
-pub fn take_new_id() {
-  _ = Storage.set(:session, "tab", page.uuid())
-  hold_id()
-}
-
-pub fn hold_id() {
-  note("showing", id(), "y")
-  note("heir", id(), none)
-}
-
-pub fn arrive() {
-  var known = id()
-  if @is_new_visit and Storage.get(:session, "showing") == "y" {
+// Settles which id this visit goes by, each time that it's shown.
+pub fn sign_in() {
+  known = id()
+  if @is_new_visit and stored.session_showing.is_raised() {
     take_new_id()
-    note("heir", known, id())
+    if known is some(former) { _ = stored.heir(former).set(id()) }
   } else {
-    while noted("showing", known) is not none and noted("heir", known) is some(heir) {
-      known = heir
-    }
-
-    _ = Storage.set(:session, "tab", known)
+    _ = stored.tab_id.set(known.map(former => last_heir(former)))
   }
 
   @is_new_visit = false
-  _ = Storage.set(:session, "showing", "y")
+  stored.session_showing.raise()
 }
 
-pub fn leave() {
-  _ = Storage.set(:session, "showing", "n")
-  note("showing", id(), none)
+pub fn sign_out() {
+  stored.session_showing.lower()
+  if id() is some(tab) { stored.id_showing(tab).lower() }
 }
 
-// These notes are in local storage, where every visit sees the same.
-fn noted(topic: Str, tab: Str?) -> Text? { Storage.get(:local, "{topic}/{try tab}") }
+pub fn take_new_id() {
+  _ = stored.tab_id.set(page.uuid())
+  hold_id()
+}
 
-fn note(topic: Str, tab: Str?, text: Str?) {
-  if tab is some(known) { _ = Storage.set(:local, "{topic}/{known}", text) }
+// Says that this id's page is alive, and so has no heir.
+pub fn hold_id() {
+  tab = id() else return
+  stored.id_showing(tab).raise()
+  _ = stored.heir(tab).set(none)
+}
+
+// The id that this one has become, after any number of crashes.
+fn last_heir(former: Str) -> Text {
+  var tab: Text = former
+  while stored.id_showing(tab).is_raised() and stored.heir(tab).get() is some(heir) { tab = heir }
+  tab
 }
