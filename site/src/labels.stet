@@ -1,11 +1,9 @@
 // Finds room for the "in" and "out" labels of the closest calls.
-import math { tau }
-
-import ./close_call { CloseCall, close_calls }
+import ./close_call { CloseCall }
+import ./marks { Marks, mark_tokens }
 import ./point { Point }
 import ./scoring { Bands, Token }
 import ./side { Side }
-import ./value_place { value_place }
 import ./vector { Vector }
 
 // A center that's nearer than this to a band is too close to judge by eye on a phone.
@@ -21,15 +19,13 @@ const rim = 38.0
 const directions = 48
 
 // A label that's this far from every other token couldn't be taken for theirs.
-const ample_room = 100.0
+const ample_gap = 100.0
 
 // `center` is that of its token, and `place` is where on the table the label goes.
 pub data Label { center: Point, side: Side, is_inside: Bool, place: Vector }
 
-pub fn place_labels(bands: Bands, tokens: [Token]) -> List<Label> {
-  claim every label in result {
-    label.is_inside == bands.of(label.side).encloses(label.center)
-  }
+pub fn place_labels(all_marks: [Marks]) -> List<Label> {
+  claim every label in result { tells_a_call(label, all_marks) }
 
   // No label hides another, since each is 46 across with its border.
   claim every later in 0..result.size {
@@ -38,19 +34,35 @@ pub fn place_labels(bands: Bands, tokens: [Token]) -> List<Label> {
     }
   }
 
-  values = tokens.map(token => Vector.to(value_place(bands, token.center)))
+  tokens = all_marks.map(marks => marks.token)
+  values = all_marks.map(marks => Vector.to(marks.value_at))
 
   var labels = List<Label>()
-  for token in tokens {
-    for call in close_calls(bands, token.center) {
+  for marks in all_marks {
+    center = marks.token.center
+    for call in marks.calls {
       if call.nearest.length() >= hair { continue }
-      neighbors = tokens.filter(other => other != token).map(other => Vector.to(other.center))
-      place = find_room(Vector.to(token.center), call, neighbors, values, labels)
-      labels.push(Label { center: token.center, side: call.side, is_inside: call.is_inside, place })
+      neighbors = tokens.filter(other => other != marks.token).map(other => Vector.to(other.center))
+      place = find_room(Vector.to(center), call, neighbors, values, labels)
+      labels.push(Label { center, side: call.side, is_inside: call.is_inside, place })
     }
   }
 
   labels
+}
+
+spec fn tells_a_call(label: Label, all_marks: [Marks]) -> Bool {
+  any marks in all_marks {
+    marks.token.center == label.center and any call in marks.calls {
+      call.side == label.side and call.is_inside == label.is_inside
+    }
+  }
+}
+
+pub proof fn says_in_just_when_enclosed(bands: Bands, tokens: [Token]) {
+  claim every label in place_labels(mark_tokens(bands, tokens)) {
+    label.is_inside == bands.of(label.side).encloses(label.center)
+  }
 }
 
 // It tries wider and wider rings. There's only so much to keep clear of, so one of them has room.
@@ -63,20 +75,24 @@ fn find_room(
 ) -> Vector {
   claim every label in labels { (result - label.place).length() >= 46.0 }
 
+  headings = call.along.ring_of_directions(directions)
   var distance = rim
   loop {
     // It doesn't touch another token, and is plainly nearer to its own.
-    from_neighbors = (distance + 10.0).clamp(label_radius + spikes_radius, ample_room)
-    clear = ring(center, distance, call.along).filter(place => {
+    from_neighbors = (distance + 10.0).clamp(label_radius + spikes_radius, ample_gap)
+    ring = headings.map(heading => center + heading * distance)
+    clear = ring.filter(place => {
       labels.all(label => (place - label.place).length() >= 2.0 * label_radius)
-        and room(place, values) >= label_radius + value_radius
-        and room(place, neighbors) >= from_neighbors
+        and gap_to_nearest(place, values) >= label_radius + value_radius
+        and gap_to_nearest(place, neighbors) >= from_neighbors
     })
 
     // The best place is well away from the neighbors, on the band, and toward its farther peg.
     best = clear.max_by(place => {
       step = place - center
-      room(place, neighbors) - step.dot(call.away).abs() / 2.0 + step.dot(call.along) / 10.0
+      gap_to_nearest(place, neighbors)
+        - step.dot(call.away).abs() / 2.0
+        + step.dot(call.along) / 10.0
     })
 
     if best is some(place) { return place }
@@ -84,15 +100,9 @@ fn find_room(
   }
 }
 
-fn ring(center: Vector, radius: F64, first: Vector) -> List<Vector> {
-  List.filled_by(directions, i => {
-    center + Vector.at_angle(first.angle() + tau * F64(i) / F64(directions)) * radius
-  })
-}
-
-// How far it is to the nearest of these, up to `ample_room`.
-fn room(place: Vector, others: [Vector]) -> F64 {
-  var least = ample_room
+// How far it is to the nearest of these, up to `ample_gap`.
+fn gap_to_nearest(place: Vector, others: [Vector]) -> F64 {
+  var least = ample_gap
   for other in others { least = min(least, (other - place).length()) }
   least
 }

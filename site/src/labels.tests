@@ -1,18 +1,20 @@
 import random
 
 import ./band { Band }
+import ./close_call { close_calls }
 import ./layout { print_tokens }
 import ./model { distance }
 import ./samples { at, lively_game }
 
 fn expect_all_plain(bands: Bands, tokens: [Token], longest_stem: F64) {
-  labels = place_labels(bands, tokens)
-  for token in tokens {
+  all_marks = mark_tokens(bands, tokens)
+  labels = place_labels(all_marks)
+  for i, token in tokens {
     calls = close_calls(bands, token.center)
     expect labels.filter(label => label.center == token.center).map(label => label.side)
       == calls.filter(call => call.nearest.length() < 12.0).map(call => call.side)
 
-    (center, value) = (Vector.to(token.center), Vector.to(value_place(bands, token.center)))
+    (center, value) = (Vector.to(token.center), Vector.to(all_marks[i].value_at))
     for label in labels {
       stem = distance(label.place, Vector.to(label.center))
       expect stem < longest_stem and distance(label.place, value) > 42.9
@@ -30,7 +32,7 @@ fn expect_all_plain(bands: Bands, tokens: [Token], longest_stem: F64) {
 test "two neighbors on one band have their labels at their far sides" {
   red = Band.around([at(-300, -120), at(300, -120), at(0, 250)])
   tokens = [Token { center: at(-38, -125), value: 2 }, Token { center: at(38, -115), value: -3 }]
-  labels = place_labels(Bands { red, blue: Band.around([]) }, tokens)
+  labels = place_labels(mark_tokens(Bands { red, blue: Band.around([]) }, tokens))
   expect labels.map(label => (label.center, label.is_inside, label.place.nearest_point()))
     == [(at(-38, -125), false, at(-76, -125)), (at(38, -115), true, at(76, -115))]
 }

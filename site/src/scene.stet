@@ -1,5 +1,5 @@
 // What's on the table: a replay while one is open, and otherwise the game in play.
-import ./close_call { CloseCall }
+import ./marks { Marks, mark_tokens }
 import ./play
 import ./playback
 
@@ -21,10 +21,8 @@ pub live winner = @phase.winner(@game)
 
 pub live is_at_rest = @phase is :aiming | :finished
 
-// There's a list for each token. Nothing is called while the pegs or the bands are moving.
-pub live close_calls: List<List<CloseCall>> = @game.tokens.map(token => {
-  if @is_at_rest { close_call.close_calls(@bands, token.center) } else { [] }
-})
+// These are in the tokens' order. There are none while the pegs or the bands are moving.
+pub live marks: List<Marks> = if @is_at_rest { mark_tokens(@bands, @game.tokens) } else { [] }
 
 // The running score of a game's last slide would end on the result, before the count had begun.
 pub live is_score_withheld =

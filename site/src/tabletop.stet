@@ -17,7 +17,6 @@ import ./scenery { Scenery }
 import ./scene
 import ./side { Side }
 import ./tokens { PrintedToken, RaisedValue, Ruling, Tags }
-import ./value_place { value_place }
 import ./words
 
 pub var framing = Frame.fitting(Window.size())
@@ -95,7 +94,7 @@ view Print() {
       token={token}
       fate={if is_counted { scene.bands.fate(token) } else { :free }}
       is_paying={is_counted and scene.phase is :counting(_)}
-      is_value_moved={not scene.close_calls[i].is_empty()}
+      is_crossed={scene.is_at_rest and scene.marks[i].is_crossed()}
     />
   }
   if scene.seconds_fixed is none {
@@ -131,15 +130,15 @@ view NextShot(side: Side) {
 }
 
 view Values() {
-  for i, token in scene.game.tokens key i {
-    if not scene.close_calls[i].is_empty() { <Ruling token={token} calls={scene.close_calls[i]}/> }
+  for i, marks in scene.marks key i {
+    if marks.is_crossed() { <Ruling token={marks.token} calls={marks.calls}/> }
   }
-  <Tags labels={place_labels(scene.bands, scene.game.tokens)}/>
-  for i, token in scene.game.tokens key i {
+  <Tags labels={place_labels(scene.marks)}/>
+  for i, marks in scene.marks key i {
     <RaisedValue
-      token={token}
-      is_shared={scene.bands.fate(token) == :shared}
-      place={value_place(scene.bands, token.center)}
+      token={marks.token}
+      is_shared={scene.bands.fate(marks.token) == :shared}
+      place={marks.value_at}
     />
   }
 }

@@ -61,7 +61,7 @@ test "a close call shows the token's center, says in or out, and moves the value
   places = [at(100, -200), at(400, 0), at(-300, -200), at(400, 100), at(-200, 200)]
   tab = open_game(game_after(places, tokens))
   expect tab.attribute(css(".ruling:has(.pin)"), "transform") == "translate(-100.0,{y}.0)"
-  expect tab.texts(css(".red > .tag")).join("") == tag
+  expect tab.texts(css(".red > .tag")).join("") == tag and tab.count(css(".token .crossed")) == 1
   expect tab.attribute(css(".value"), "transform") == "translate(-100.0,{value_at}.0)"
 }
 

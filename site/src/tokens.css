@@ -7,7 +7,7 @@ text { font-size: 22px; font-weight: 800; fill: var(--ink) }
 .raised { stroke: var(--gold); stroke-width: 7; stroke-linejoin: round; paint-order: stroke }
 .raised.negative { fill: var(--paper); stroke: var(--ink) }
 .raised.spoiled { fill: #5f564f; stroke: #e4ded3 }
-.moved { opacity: 0 }
+.crossed { opacity: 0 }
 
 .casing { stroke: #fffaf0; stroke-width: 10 }
 .exact { stroke: var(--side); stroke-width: 2.5 }

@@ -8,8 +8,9 @@ import ./scoring { Fate, Token }
 import ./vector { Vector }
 import ./words
 
-// A token leaps when `is_paying` turns true, as the final count reaches it.
-pub view PrintedToken(token: Token, fate: Fate, is_paying: Bool, is_value_moved: Bool = false) {
+// A token leaps when `is_paying` turns true, as the final count reaches it. While a band crosses
+// it, its printed value is hidden, since the raised one may be somewhere else.
+pub view PrintedToken(token: Token, fate: Fate, is_paying: Bool, is_crossed: Bool = false) {
   // A token that's worth more is printed larger, though only its center counts.
   radius = F64(min(19 + 2 * token.value.abs(), token_radius))
 
@@ -28,7 +29,7 @@ pub view PrintedToken(token: Token, fate: Fate, is_paying: Bool, is_value_moved:
       } else {
         <polygon class="penalty" points={paths.star(12, radius - 3.0, radius + 4.0)}/>
       }
-      <text class.moved={is_value_moved}>{words.signed(token.value)}</text>
+      <text class.crossed={is_crossed}>{words.signed(token.value)}</text>
       if fate == :shared {
         <path class="strike" d="M {-radius} {radius} L {radius} {-radius}"/>
       }

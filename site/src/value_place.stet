@@ -1,7 +1,5 @@
 // Finds where the middle of a token's value is written.
-import math { tau }
-
-import ./close_call { close_calls }
+import ./close_call { CloseCall, close_calls }
 import ./layout { token_radius }
 import ./point { Point }
 import ./scoring { Bands }
@@ -14,32 +12,33 @@ const stride = 2.0
 const directions = 32
 
 // A value that's this far from every band is plainly on one side of it.
-const elbow_room = 12.0
+const plain_gap = 12.0
 
-// In a close call the value steps straight away from the nearest band, if there's room for that.
-pub fn value_place(bands: Bands, center: Point) -> Point {
+// The value steps straight away from the band of the closest call, if that takes it well clear.
+pub fn value_place(bands: Bands, center: Point, closest: CloseCall?) -> Point {
   claim every side: Side {
     bands.of(side).encloses(result) == bands.of(side).encloses(center)
   }
 
-  call = close_calls(bands, center).first() else return center
+  call = closest else return center
   straight = path(bands, center, call.away)
-  if straight.get(strides - 1) is some(place) and room(bands, place) >= elbow_room { return place }
-
-  var places: List<Point> = [center]
-  for i in 0..directions {
-    invariant every place in places { is_with(bands, place, center) }
-
-    places += path(
-      bands,
-      center,
-      Vector.at_angle(call.away.angle() + tau * F64(i) / F64(directions)),
-    )
+  if straight.get(strides - 1) is some(place) and gap_to_bands(bands, place) >= plain_gap {
+    return place
   }
 
-  // Room matters most, and then being off the dot.
-  places.max_by(place => room(bands, place) + (Vector.to(place) - Vector.to(center)).length() / 4.0)
-    else panic("the center is among them")
+  var places: List<Point> = [center]
+  for heading in call.away.ring_of_directions(directions) {
+    invariant every place in places { is_with(bands, place, center) }
+
+    places += path(bands, center, heading)
+  }
+
+  // Being clear of the bands matters most, and then being off the dot.
+  best = places.max_by(place => {
+    gap_to_bands(bands, place) + (Vector.to(place) - Vector.to(center)).length() / 4.0
+  })
+
+  best else panic("the center is among them")
 }
 
 // The place after each stride of a step, short of any band that's in the way.
@@ -62,6 +61,6 @@ fn is_with(bands: Bands, place: Point, center: Point) -> Bool {
 }
 
 // How far it is to the nearest band, up to a token's radius.
-fn room(bands: Bands, place: Point) -> F64 {
+fn gap_to_bands(bands: Bands, place: Point) -> F64 {
   close_calls(bands, place).first()?.nearest.length() else F64(token_radius)
 }

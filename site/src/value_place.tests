@@ -1,11 +1,14 @@
 import random
 
 import ./band { Band }
+import ./marks { Marks }
 import ./model { is_ringed }
 import ./samples { at, lively_game }
+import ./scoring { Token }
 
 fn expect_by_its_center(red: [Point], blue: [Point], center: Point) {
-  place = value_place(Bands { red: Band.around(red), blue: Band.around(blue) }, center)
+  bands = Bands { red: Band.around(red), blue: Band.around(blue) }
+  place = Marks.of(bands, Token { center, value: 1 }).value_at
   expect (center, is_ringed(place, red), is_ringed(place, blue))
     == (center, is_ringed(center, red), is_ringed(center, blue))
   expect F64(place.x - center.x).hypot(F64(place.y - center.y)) < 23.0

@@ -1,3 +1,5 @@
+import math { tau }
+
 import ./point { Point }
 
 // A place or a movement that needn't be whole, or on the board.
@@ -14,6 +16,12 @@ pub fn Vector.angle(self) -> F64 { @y.atan2(@x) }
 // The same direction with a length of 1. Zero has no direction, and stays zero.
 pub fn Vector.unit(self) -> Vector {
   if @length() == 0.0 { self } else { self / @length() }
+}
+
+// This many directions, spaced evenly round a circle from this one. Each has a length of 1.
+pub fn Vector.ring_of_directions(self, count: Size) -> List<Vector> {
+  first = @angle()
+  List.filled_by(count, i => Vector.at_angle(first + tau * F64(i) / F64(count)))
 }
 
 // This is none for a place that's off the board.
