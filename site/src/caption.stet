@@ -2,6 +2,7 @@
 import ./keeping
 import ./play
 import ./scene
+import ./scorecard { Outcome }
 import ./words
 
 pub view Caption() {
@@ -58,11 +59,10 @@ view Onward(on.press, children: view(), ...button) {
 }
 
 view Verdict() {
-  live red = scene.bands.score(:red, play.game.tokens)
-  live blue = scene.bands.score(:blue, play.game.tokens)
+  live outcome = Outcome.of(play.game)
 
-  if scene.winner is some(side) {
-    <strong class={side.name}>{words.victory(play.series, side, (@red - @blue).abs())}</strong>
+  if @outcome.winner() is some(side) {
+    <strong class={side.name}>{words.game_won(play.series, side, @outcome.margin())}</strong>
   } else {
     <strong>"It’s a draw"</strong>
   }

@@ -1,5 +1,6 @@
 import ./layout { print_tokens }
 import ./samples { sample_game }
+import ./scorecard { Outcome }
 
 fn play_out(red: Level, blue: Level, seed: Int) -> Game {
   var game = Game(print_tokens(seed), if seed % 2 == 0 { :red } else { :blue })
@@ -17,7 +18,7 @@ test "each level wins most of its games against the one below" {
   set_time_limit(300s)
   (level, rival, count) = each((Level.regular, Level.rookie, 60), (Level.shark, Level.regular, 300))
   games = List.filled_by(count, seed => play_out(level, rival, seed))
-  expect games.count(game => game.bands().leader(game.tokens) == Side.red) > count / 2
+  expect games.count(game => Outcome.of(game).winner() == Side.red) > count / 2
 }
 
 // Reaching round the +7 is worth 7 points, so it should find at least that.

@@ -1,6 +1,7 @@
 // How far the page has got in showing a game, and what's on show at each point.
 import ./game { Game }
 import ./point { Point }
+import ./scorecard { Outcome }
 import ./scoring { Bands, Tally, Token }
 import ./shot { Shot }
 import ./side { Side }
@@ -84,7 +85,7 @@ pub fn Phase.winner(self, game: Game) -> Side? {
         and bands.score(side, game.tokens) > bands.score(side.other(), game.tokens))
   }
 
-  if self is :finished { game.bands().leader(game.tokens) } else { none }
+  if self is :finished { Outcome.of(game).winner() } else { none }
 }
 
 // A claim can't take a shot, so these two rules are functions, which are only here to be proved.

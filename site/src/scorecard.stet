@@ -14,7 +14,7 @@ pub table Length | title: Str  | games: Int? {
 
 pub Length is Json
 
-// How one game went.
+// The result of one game. That of a whole match is a Victory.
 pub data Outcome { first: Side, red: Int, blue: Int }
 
 pub fn Outcome.of(game: Game) -> Outcome {
@@ -39,6 +39,14 @@ pub fn Outcome.winner(self) -> Side? {
 
   if @red == @blue { return none }
   if @red > @blue { Side.red } else { Side.blue }
+}
+
+// How many points the winner won by. It's 0 for a draw.
+pub fn Outcome.margin(self) -> Int {
+  claim if @winner() is some(side) { result == @score(side) - @score(side.other()) }
+  claim (result == 0) == (@winner() is none)
+
+  (@red - @blue).abs()
 }
 
 // `earlier_winners` won the games that an older page kept no scores for.
@@ -95,6 +103,8 @@ pub fn Scorecard.has_just_grown(self) -> Bool {
 }
 
 pub type Grounds = wins | points
+
+// Who won a whole match, and how.
 pub data Victory { winner: Side, grounds: Grounds }
 
 // This is none for as long as the match goes on.

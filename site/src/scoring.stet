@@ -77,17 +77,6 @@ pub fn Bands.count_order(self, tokens: [Token]) -> List<Token> {
   tokens.filter(token => @fate(token) is :held(_)).sorted_by(token => token.value.abs())
 }
 
-// This is none for a draw.
-pub fn Bands.leader(self, tokens: [Token]) -> Side? {
-  claim every side: Side {
-    (result == side) == (@score(side, tokens) > @score(side.other(), tokens))
-  }
-
-  lead = @score(:red, tokens) - @score(:blue, tokens)
-  if lead == 0 { return none }
-  if lead > 0 { Side.red } else { Side.blue }
-}
-
 // A player who is down to two pegs can neither win a prize nor be charged a penalty.
 pub proof fn two_pegs_score_nothing(bands: Bands, side: Side, tokens: [Token]) {
   require bands.of(side).pegs.size < 3

@@ -1,8 +1,9 @@
 import ./point { X }
-import ./samples { at }
+import ./samples { at, game_with }
+import ./scorecard { Outcome }
 
-fn square(left: X, right: X) -> Band {
-  Band.around([at(left, -50), at(right, -50), at(right, 50), at(left, 50)])
+fn square(left: X, right: X) -> List<Point> {
+  [at(left, -50), at(right, -50), at(right, 50), at(left, 50)]
 }
 
 const tokens = [
@@ -14,17 +15,18 @@ const tokens = [
 ]
 
 test "a token scores in full, and only for a band that has it alone" {
-  bands = Bands { red: square(-100, 20), blue: square(-20, 100) }
+  game = game_with(square(-100, 20), square(-20, 100), tokens)
+  bands = game.bands()
   expect tokens.map(token => bands.fate(token))
     == [:held(:red), :held(:red), :shared, :held(:blue), :free]
   expect bands.score(:red, tokens) == 3 and bands.score(:blue, tokens) == -4
-  expect bands.leader(tokens) == Side.red
+  expect Outcome.of(game).winner() == Side.red
 }
 
 test "enclosing nothing beats enclosing a penalty" {
-  expect Bands { red: square(40, 80), blue: Band.around([]) }.leader(tokens) == Side.blue
+  expect Outcome.of(game_with(square(40, 80), [], tokens)).winner() == Side.blue
 }
 
 test "two bands in the same place draw" {
-  expect Bands { red: square(-100, 20), blue: square(-100, 20) }.leader(tokens) is none
+  expect Outcome.of(game_with(square(-100, 20), square(-100, 20), tokens)).winner() is none
 }

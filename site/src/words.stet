@@ -25,7 +25,7 @@ pub fn whose_shot(series: Series, side: Side) -> Text {
   if is_solo_player(series, side) { "Your shot" } else { "{name(series, side)}’s shot" }
 }
 
-pub fn victory(series: Series, side: Side, margin: Int) -> Text {
+pub fn game_won(series: Series, side: Side, margin: Int) -> Text {
   "{wins(series, side)} by {margin}"
 }
 

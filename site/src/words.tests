@@ -4,9 +4,9 @@ import ./shot { Shot }
 
 test "a solo player is spoken to, and everyone else is named" {
   solo = free_play(sample_game(0), computer: Level.shark)
-  expect victory(solo, :red, 3) == "You win by 3"
-  expect victory(solo, :blue, 3) == "Computer wins by 3"
-  expect victory(free_play(sample_game(0)), :blue, 3) == "Blue wins by 3"
+  expect game_won(solo, :red, 3) == "You win by 3"
+  expect game_won(solo, :blue, 3) == "Computer wins by 3"
+  expect game_won(free_play(sample_game(0)), :blue, 3) == "Blue wins by 3"
 }
 
 test "a player is told that a band is out of reach only once three pegs are lost" {
