@@ -21,7 +21,7 @@ pub view Caption() {
           }
         </span>
       } else if play.victory is some(victory) {
-        <strong class={victory.winner.name}>{words.match_won(play.series, victory)}</strong>
+        <strong class={victory.winner.name}>{words.series_won(play.series, victory)}</strong>
         <span>{words.grounds(play.scorecard, victory)}</span>
       } else if play.phase is :finished {
         <Verdict/>

@@ -2,7 +2,7 @@ import random
 import test_tabs { BrowserTab, css, role, wait }
 
 import ./driving { caption, open_replay, open_series, tab_to }
-import ./samples { match_after }
+import ./samples { series_after }
 import ./scorecard { Length }
 
 with test_tabs
@@ -17,7 +17,7 @@ fn expect_keys_to_keep_the_win(tab: BrowserTab) {
 
 test "one Space too many doesn't start a rematch, but Tab and then Space or Enter does" {
   set_time_limit(120s)
-  tab = open_series(match_after(:two, [(5, 0), (4, 1)], last_shots: 9))
+  tab = open_series(series_after(:two, [(5, 0), (4, 1)], last_shots: 9))
   for key in ["right", "space"] { tab.press(key) }
   wait(10s)
   expect_keys_to_keep_the_win(tab)
@@ -36,7 +36,7 @@ test "one Space too many doesn't start a rematch, but Tab and then Space or Ente
 
 test "Next game and Next table take the focus, since they lose nothing" {
   (length, name) = each((Length.two, "Next game"), (Length.free, "Next table"))
-  expect open_series(match_after(length, [(5, 0)])).is_focused(name)
+  expect open_series(series_after(length, [(5, 0)])).is_focused(name)
 }
 
 // All that a person might do at the end of a match, short of going to Rematch or Start match.
@@ -77,7 +77,7 @@ fn fidget(tab: BrowserTab, step: Fidget) {
 test "Rematch never takes the focus, and a won match stays, whatever else is done" {
   set_time_limit(120s)
   var rng = random.new(each(0..6))
-  tab = open_series(match_after(:two, [(5, 0), (4, 1)], last_shots: 9))
+  tab = open_series(series_after(:two, [(5, 0), (4, 1)], last_shots: 9))
   for key in ["right", "space"] { tab.press(key) }
   won = tab.stored(:session, "series")
   for _ in 0..3 {

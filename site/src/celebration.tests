@@ -2,7 +2,7 @@ import test_tabs { becomes_true, css }
 
 import ./driving { open_replay, open_series, ring_quarter }
 import ./fakes { Ear }
-import ./samples { match_after }
+import ./samples { series_after }
 import ./scorecard { Length }
 import ./speaker { Speaker }
 
@@ -10,7 +10,7 @@ with test_tabs, Speaker = Ear {}
 
 test "a match's winner gets cups, a banner and a fanfare, which a game's doesn't" {
   (length, is_won) = each((Length.two, true), (Length.four, false))
-  series = match_after(length, [(12, 5), (3, 8)], last_shots: 9)
+  series = series_after(length, [(12, 5), (3, 8)], last_shots: 9)
   tab = open_series(series)
   ring_quarter(tab, series.game, 9)
   expect tab.count(css(".celebration")) == 0

@@ -45,7 +45,7 @@ pub fn slide_to(tab: BrowserTab, side: Side, x: F64, y: F64) {
   wait(3s)
 }
 
-// Takes this shot of a game in a `match_after`, and waits for the slide.
+// Takes this shot of a game in a `series_after`, and waits for the slide.
 pub fn ring_quarter(tab: BrowserTab, game: Game, id: Int) {
   place = quarter_place(game, id)
   slide_to(tab, game.owner(id), F64(place.x), F64(place.y))

@@ -3,7 +3,7 @@ import test_tabs { BoundingBox, BrowserTab, css, open_tab, wait }
 
 import ./computer { Level }
 import ./driving { expect_to_fit, open_replay, open_series }
-import ./samples { free_play, game_after, match_after, sample_tokens, ten_places }
+import ./samples { free_play, game_after, sample_tokens, series_after, ten_places }
 import ./scorecard { Length }
 import ./scoring { Token }
 import ./side { Side }
@@ -19,7 +19,7 @@ test "the table stands up on a phone, and fits" {
 }
 
 // It has the longest name, and once the pegs are down, the widest scores.
-fn open_crowded_match(shots: Size, is_touched: Bool = false) -> BrowserTab {
+fn open_crowded_series(shots: Size, is_touched: Bool = false) -> BrowserTab {
   tokens = sample_tokens.map(token => Token { ..token, value: -9 })
   series = free_play(
     game_after(ten_places[..shots], tokens),
@@ -53,12 +53,12 @@ fn expect_all_to_fit(tab: BrowserTab) {
 
 test "nothing overlaps anything else or runs off the screen, in any window" {
   set_time_limit(120s)
-  expect_all_to_fit(open_crowded_match(each(0, 6, 10), is_touched: each(false, true)))
+  expect_all_to_fit(open_crowded_series(each(0, 6, 10), is_touched: each(false, true)))
 }
 
 test "the wins badge keeps clear of the pegs in hand, and of the table" {
   set_time_limit(120s)
-  tab = open_crowded_match(6)
+  tab = open_crowded_series(6)
   for (width, height) in windows {
     tab.resize(width, height)
     others = tab.bounding_boxes(css(".hand, #table"))
@@ -77,7 +77,7 @@ test "the wins badge keeps clear of the pegs in hand, and of the table" {
 
 test "a match that has grown, and one that's won, fit every window too" {
   set_time_limit(120s)
-  series = match_after(:two, [(-10, -27), (-27, each(-10, -9))], computer: Level.regular)
+  series = series_after(:two, [(-10, -27), (-27, each(-10, -9))], computer: Level.regular)
   expect_all_to_fit(open_series(series, is_touched: true))
 }
 
@@ -86,7 +86,7 @@ test "Swap table fits every window, and the table stays put when it goes" {
   (games, is_touched) = each((1, false), (1, true), (2, true))
   scores = [(-27, -27), (0, 0)][..games]
   tab = open_series(
-    match_after(if games == 1 { :six } else { :free }, scores, 0, computer: Level.regular),
+    series_after(if games == 1 { :six } else { :free }, scores, 0, computer: Level.regular),
     is_touched: is_touched,
   )
 
@@ -108,7 +108,7 @@ fn table_in_each_window(tab: BrowserTab) -> List<BoundingBox> {
 
 test "a replay fits every window" {
   set_time_limit(120s)
-  series = match_after(:two, [(-27, -27)], computer: Level.regular)
+  series = series_after(:two, [(-27, -27)], computer: Level.regular)
   tab = open_series(series, is_touched: each(false, true))
   open_replay(tab, 1)
   for _ in 0..10 { tab.press("right") }
@@ -126,7 +126,7 @@ test "the warning that it can't save covers nothing, in any window or at any sta
     (Length.two, 1, 10, "Next game,Scorecard,Replay game 1"),
   )
 
-  series = match_after(length, [(-10, -27), (-27, -9)][..games], shots, computer: Level.regular)
+  series = series_after(length, [(-10, -27), (-27, -9)][..games], shots, computer: Level.regular)
   tab = open_series(series, is_touched: true)
   tab.set_storage_full(true)
   for button in buttons.split(',') { tab.click(button) }
@@ -136,7 +136,7 @@ test "the warning that it can't save covers nothing, in any window or at any sta
 
 test "the refusal to play on from an old match fits every window" {
   set_time_limit(120s)
-  tab = open_series(match_after(:two, [(-27, -27)], computer: Level.regular), is_touched: true)
+  tab = open_series(series_after(:two, [(-27, -27)], computer: Level.regular), is_touched: true)
   tab.set_storage_full(true)
   tab.click("Next game")
   tab.reload()
@@ -146,7 +146,7 @@ test "the refusal to play on from an old match fits every window" {
 
 test "each dialog fits every window" {
   set_time_limit(120s)
-  series = match_after(:two, [(-10, -27), (-27, -10), (-27, -20)], computer: Level.regular)
+  series = series_after(:two, [(-10, -27), (-27, -10), (-27, -20)], computer: Level.regular)
   (button, is_touched) =
     each(("Scorecard", false), ("Scorecard", true), ("New match", true), ("How to play", false))
 

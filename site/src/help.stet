@@ -45,7 +45,7 @@ pub view Help(on.close) {
     </p>
     <Controls/>
     <Swapping/>
-    <Matches/>
+    <Winning/>
     <footer><button class="primary" on.click={on.close()}>"Got it"</button></footer>
   </dialog.Dialog>
 }
@@ -80,7 +80,7 @@ view Swapping() {
   </p>
 }
 
-view Matches() {
+view Winning() {
   <h3>"Winning a match"</h3>
   <p>
     "A match is 2, 4 or 6 games. Each table is played twice: Red starts its first game, and Blue "

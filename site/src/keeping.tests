@@ -3,7 +3,7 @@ import test_tabs { BrowserTab, TabStorageArea, css, open_blank_tab, open_tab, ro
 
 import ./computer { Level }
 import ./driving { has_peg, open_game, open_series, pull_for, slide_to }
-import ./samples { free_play, match_after, sample_game }
+import ./samples { free_play, sample_game, series_after }
 
 with test_tabs
 
@@ -54,7 +54,7 @@ test "another tab has a match of its own" {
 
 test "a match whose latest change wasn't saved can be read after a reload, but not played on" {
   (shots, button) = each((0, "Swap table"), (10, "Next game"))
-  tab = open_series(match_after(:four, [(5, 0), (0, 3), (4, 1)], shots, computer: Level.regular))
+  tab = open_series(series_after(:four, [(5, 0), (0, 3), (4, 1)], shots, computer: Level.regular))
   tab.set_storage_full(true)
   tab.click(button)
   tab.set_storage_full(each(true, false))
@@ -77,7 +77,7 @@ test "a match whose latest change wasn't saved can be read after a reload, but n
 }
 
 test "a rematch that wasn't saved leaves the won match to be read, with no Rematch" {
-  tab = open_series(match_after(:two, [(5, 0), (5, 0)]))
+  tab = open_series(series_after(:two, [(5, 0), (5, 0)]))
   tab.set_storage_full(true)
   tab.click("Rematch")
   expect tab.is_visible("Game 1 of 2") and tab.count(role(:alert)) == 1
@@ -102,7 +102,7 @@ test "a Mute that wasn't saved is forgotten, and doesn't stop the match" {
 }
 
 test "full storage costs nothing if the match hasn't changed, or if a later save works" {
-  tab = open_series(match_after(:two, [(5, 0)], last_shots: 0))
+  tab = open_series(series_after(:two, [(5, 0)], last_shots: 0))
   tab.set_storage_full(true)
   for _ in 0..2 { tab.reload() }
   slide_to(tab, :red, 0.0, 100.0)
@@ -121,7 +121,7 @@ fn shoot_and_turn_back(tab: BrowserTab) {
 }
 
 test "a visit whose session storage is out of date takes the spare, or refuses if that has gone" {
-  tab = open_series(match_after(:two, [(5, 0)], last_shots: 0))
+  tab = open_series(series_after(:two, [(5, 0)], last_shots: 0))
   shoot_and_turn_back(tab)
   is_spare_kept = each(true, false)
   for key in tab.stored_keys(:local) {
@@ -134,7 +134,7 @@ test "a visit whose session storage is out of date takes the spare, or refuses i
 }
 
 test "a duplicate that's slow to load has none of its original's later shots" {
-  original = open_series(match_after(:two, [(5, 0)], last_shots: 0))
+  original = open_series(series_after(:two, [(5, 0)], last_shots: 0))
   duplicate = open_blank_tab()
   for key in original.stored_keys(:session) {
     duplicate.store(:session, key, original.stored(:session, key))

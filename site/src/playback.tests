@@ -4,7 +4,7 @@ import ./computer { Level }
 import ./driving { has_peg, open_replay, open_series, pull_for, ring_quarter, slide_to }
 import ./fakes { Ear }
 import ./model { model_haul }
-import ./samples { at, free_play, lively_game, match_after, sample_tokens, shot_to }
+import ./samples { at, free_play, lively_game, sample_tokens, series_after, shot_to }
 import ./series { Series }
 import ./speaker { Speaker }
 import ./words
@@ -93,7 +93,7 @@ test "each step has its number, its shooter, its bands and its scores" {
 }
 
 test "the buttons work by touch, and there's no step past either end" {
-  tab = open_series(match_after(:two, [(12, 5)]))
+  tab = open_series(series_after(:two, [(12, 5)]))
   open_replay(tab, 1)
   tab.press("left")
   expect tab.is_visible("The empty table") and tab.is_disabled("Step back")
@@ -105,7 +105,7 @@ test "the buttons work by touch, and there's no step past either end" {
 }
 
 test "nobody shoots while a replay is open, and the computer then takes one shot" {
-  tab = open_series(match_after(:two, [(12, 5)], computer: Level.regular))
+  tab = open_series(series_after(:two, [(12, 5)], computer: Level.regular))
   tab.click("Next game")
   expect becomes_true(2s, () => tab.count(css(".spring")) == 1)
   open_replay(tab, 1)
@@ -121,7 +121,7 @@ test "nobody shoots while a replay is open, and the computer then takes one shot
 }
 
 test "a person can't shoot during a replay, even with a pull that had begun" {
-  tab = open_series(match_after(:two, [(12, 5), (0, 0)], last_shots: 1))
+  tab = open_series(series_after(:two, [(12, 5), (0, 0)], last_shots: 1))
   saved = tab.stored(:session, "series")
   tab.finger_down(css("#table"), -506.0, 0.0)
   tab.finger_move(css("#table"), -600.0, 0.0)
@@ -134,7 +134,7 @@ test "a person can't shoot during a replay, even with a pull that had begun" {
 }
 
 test "a shot that was taken before a replay still counts, unseen and unheard" {
-  series = match_after(:two, [(12, 5), (3, 8)], last_shots: 9)
+  series = series_after(:two, [(12, 5), (3, 8)], last_shots: 9)
   tab = open_series(series)
   pull_for(tab, :red, -400.0, 300.0)
   tab.pointer_up()
@@ -147,7 +147,7 @@ test "a shot that was taken before a replay still counts, unseen and unheard" {
 }
 
 test "a reload or a new match closes the replay" {
-  tab = open_series(match_after(:two, [(12, 5), (0, 0)], last_shots: 3))
+  tab = open_series(series_after(:two, [(12, 5), (0, 0)], last_shots: 3))
   open_replay(tab, 1)
   tab.press("right")
   expect tab.count(css(".stamp")) == 4
@@ -164,7 +164,7 @@ test "a reload or a new match closes the replay" {
 }
 
 test "pressing Close replay twice doesn't start a rematch" {
-  tab = open_series(match_after(:two, [(12, 5), (3, 8)]))
+  tab = open_series(series_after(:two, [(12, 5), (3, 8)]))
   tab.resize(320, 568)
   open_replay(tab, 2)
   if each(true, false) {

@@ -67,7 +67,7 @@ fn older_game(tokens: List<Token>, first: Side, pegs: List<Point?>) -> Game {
 }
 
 // A match whose games end on these scores, with Red's first. Its latest game has had `last_shots`.
-pub fn match_after(
+pub fn series_after(
   length: Length,
   scores: [(Int, Int)],
   last_shots: Size = 10,

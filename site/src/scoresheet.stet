@@ -21,7 +21,7 @@ pub view Scoresheet(on.close) {
     <h2 tabindex="-1" autofocus>"Scorecard"</h2>
     if play.victory is some(victory) {
       <p class="verdict {victory.winner.name}">
-        <b>{words.match_won(play.series, victory)}</b>
+        <b>{words.series_won(play.series, victory)}</b>
         <span>{words.grounds(@card, victory)}</span>
       </p>
     }

@@ -2,7 +2,7 @@ import test_tabs { BrowserTab, becomes_true, css, open_tab, wait }
 
 import ./driving { has_peg, open_save, open_series, ring_quarter }
 import ./game { Game }
-import ./samples { match_after }
+import ./samples { series_after }
 import ./scorecard { Length }
 
 with test_tabs
@@ -22,7 +22,7 @@ test "the scorecard opens before any game is over" {
 
 test "it lists the finished games in order, and then the wins and totals" {
   length = each(Length.six, Length.free)
-  tab = open_series(match_after(length, [(1, 0), (2, -1), (0, 20), (3, 3), (9, 9)], last_shots: 7))
+  tab = open_series(series_after(length, [(1, 0), (2, -1), (0, 20), (3, 3), (9, 9)], last_shots: 7))
   tab.click("Scorecard")
   expect tab.texts(css("th")) == ["Game", "Started", "Red", "Blue", "Winner", "Replay"]
   expect rows(tab) == ["1 Red 1 0 Red", "2 Blue 2 −1 Red", "3 Red 0 20 Blue", "4 Blue 3 3 Draw"]
@@ -31,7 +31,7 @@ test "it lists the finished games in order, and then the wins and totals" {
 }
 
 test "a rematch has an empty scorecard" {
-  tab = open_series(match_after(:two, [(12, 5), (3, 8)]))
+  tab = open_series(series_after(:two, [(12, 5), (3, 8)]))
   tab.click("Scorecard")
   expect rows(tab).size == 2
   expect tab.texts(css(".verdict > *")) == ["Red wins the match", "On points, 15 to 13"]
@@ -42,7 +42,7 @@ test "a rematch has an empty scorecard" {
 }
 
 test "a deciding game is listed once its count is over, or is cut short by a reload" {
-  series = match_after(:two, [(12, 5), (3, 8)], last_shots: 9)
+  series = series_after(:two, [(12, 5), (3, 8)], last_shots: 9)
   tab = open_series(series)
   ring_quarter(tab, series.game, 9)
   tab.click("Scorecard")
@@ -64,7 +64,7 @@ test "a deciding game is listed once its count is over, or is cut short by a rel
 }
 
 test "a match isn't seen to grow before the count is over" {
-  series = match_after(:two, [(7, 4), (-2, 1)], last_shots: 9)
+  series = series_after(:two, [(7, 4), (-2, 1)], last_shots: 9)
   tab = open_series(series)
   ring_quarter(tab, series.game, 9)
   expect becomes_true(5s, () => tab.count(css(".receipt")) == 2) and tab.is_visible("Game 2 of 2")
@@ -73,7 +73,7 @@ test "a match isn't seen to grow before the count is over" {
 
 test "a long scorecard scrolls to its last game, which can be replayed" {
   scores = List.filled_by(61, i => if i < 60 { (2, 1) } else { (7, 3) })
-  tab = open_series(match_after(:free, scores))
+  tab = open_series(series_after(:free, scores))
   tab.click("Scorecard")
   tab.scroll_by(css(".games"), 0.0, 10000.0)
   expect becomes_true(1s, () => rows(tab).last() == "61 Red 7 3 Red")

@@ -1,4 +1,7 @@
 // A match: a run of games between the same two players.
+//
+// The page and the comments say "match", but every name in the code says "series", since `match` is
+// one of Stet's keywords.
 import json { Json }
 
 import ./computer { Level }
@@ -33,6 +36,7 @@ pub type Series {
 
 pub Series is Json
 
+// The claims above check the code by this, so it counts the games for itself.
 fn is_paired(game: Game, before: [Game]) -> Bool {
   if before.size % 2 == 0 { return game.first == :red }
   game.first == :blue and game.tokens == before[before.size - 1].tokens
@@ -88,8 +92,7 @@ pub fn Series.next_game(edit self, take tokens: List<Token>) -> Bool {
   claim every is_counted: Bool { not result or @scorecard(is_counted) == card }
 
   if @game.turn() is not none or @victory(is_counted: true) is not none { return false }
-  is_half_played = @length != :free and @earlier_games.size % 2 == 0
-  next = Game(if is_half_played { @game.tokens } else { tokens }, @game.first.other())
+  next = Game(if @is_first_of_pair() { @game.tokens } else { tokens }, @game.first.other())
   @earlier_games.push(replace(edit @game, next))
   true
 }
@@ -99,8 +102,11 @@ pub fn Series.can_swap_table(self) -> Bool {
   spec has_had_no_shot = every side: Side { @game.pegs_in_hand(side) == 5 }
   claim result == (has_had_no_shot and (@length == :free or @game_number() % 2 == 1))
 
-  @game.pegs.is_empty() and (@length == :free or @earlier_games.size % 2 == 0)
+  @game.pegs.is_empty() and (@length == :free or @is_first_of_pair())
 }
+
+// Whether the game on the table is the first of the two that it gets. Free play has no pairs.
+fn Series.is_first_of_pair(self) -> Bool { @length != :free and @earlier_games.size % 2 == 0 }
 
 pub fn Series.swap_table(edit self, take tokens: List<Token>) -> Bool {
   claim result == old @can_swap_table()

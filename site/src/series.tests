@@ -1,7 +1,7 @@
 import json
 
 import ./layout { print_tokens }
-import ./samples { free_play, match_after, sample_game, sample_tokens, without_its_shots }
+import ./samples { free_play, sample_game, sample_tokens, series_after, without_its_shots }
 
 test "each table is played twice, Red and then Blue start on it, and a tie brings more" {
   var series = Series(print_tokens(0), none, :worn, each(Length.two, Length.four, Length.six))
@@ -19,7 +19,7 @@ test "each table is played twice, Red and then Blue start on it, and a tie bring
 }
 
 test "nothing is played once the match is won" {
-  won = match_after(:four, [(5, 1), (5, 1), (4, 4)])
+  won = series_after(:four, [(5, 1), (5, 1), (4, 4)])
   var series = copy won
   expect not series.next_game(sample_tokens)
     and series.shoot(Shot { lane: 0, forward: 500 }) is none
@@ -27,7 +27,7 @@ test "nothing is played once the match is won" {
 }
 
 test "a game is on the scorecard once, from the end of its count" {
-  var series = match_after(:four, [(12, 5), (3, 8)])
+  var series = series_after(:four, [(12, 5), (3, 8)])
   both = [Outcome { first: :red, red: 12, blue: 5 }, Outcome { first: :blue, red: 3, blue: 8 }]
   expect series.scorecard(is_counted: false).outcomes == both[..1]
   expect series.scorecard(is_counted: true).outcomes == both
@@ -36,7 +36,7 @@ test "a game is on the scorecard once, from the end of its count" {
 }
 
 test "a saved match is refused if it breaks the pairing, or goes on after it was won" {
-  saved = json.encode(match_after(:four, [(5, 1), (5, 1), (4, 4)]))
+  saved = json.encode(series_after(:four, [(5, 1), (5, 1), (4, 4)]))
   expect json.try_decode<Series>(saved) is not none
   (right, wrong) = each((`"length":"four"`, `"length":"two"`), (`"first":"blue"`, `"first":"red"`))
   expect json.try_decode<Series>(saved.replace(right, wrong)) is none

@@ -1,7 +1,7 @@
 import test_tabs { css, open_tab, wait }
 
 import ./driving { has_peg, open_game, open_series, pull_for, saved_series, slide_to, tab_to }
-import ./samples { free_play, match_after, sample_game }
+import ./samples { free_play, sample_game, series_after }
 
 with test_tabs
 
@@ -73,7 +73,7 @@ test "a new match has the chosen length, even after a reload" {
 }
 
 test "Enter twice on New match keeps the match, and the dialog says what a new one would drop" {
-  tab = open_series(match_after(:two, [(5, 0), (0, 0)], last_shots: 0))
+  tab = open_series(series_after(:two, [(5, 0), (0, 0)], last_shots: 0))
   before = tab.stored(:session, "series")
   tab.press_in("New match", "enter")
   tab.press("enter")
@@ -89,7 +89,7 @@ test "Enter twice on New match keeps the match, and the dialog says what a new o
 test "of every key on every control in the dialog, only a press of Start match starts a match" {
   set_time_limit(120s)
   key = each("enter", "shift+enter", "space", "escape", "left", "down")
-  tab = open_series(match_after(:two, [(5, 0), (0, 0)], last_shots: 1))
+  tab = open_series(series_after(:two, [(5, 0), (0, 0)], last_shots: 1))
   for place in 0..6 {
     before = tab.stored(:session, "series")
     tab.press_in("New match", "enter")
@@ -103,10 +103,10 @@ test "of every key on every control in the dialog, only a press of Start match s
 
 test "the dialog warns just when the match has had a shot" {
   (series, is_warned) = each(
-    (match_after(:two, [(0, 0)], last_shots: 0), false),
-    (match_after(:two, [(0, 0)], last_shots: 1), true),
-    (match_after(:two, [(5, 0), (0, 0)], last_shots: 0), true),
-    (match_after(:two, [(5, 0), (5, 0)]), true),
+    (series_after(:two, [(0, 0)], last_shots: 0), false),
+    (series_after(:two, [(0, 0)], last_shots: 1), true),
+    (series_after(:two, [(5, 0), (0, 0)], last_shots: 0), true),
+    (series_after(:two, [(5, 0), (5, 0)]), true),
     (free_play(sample_game(0), earlier_winners: [:blue]), true),
   )
 

@@ -7,7 +7,7 @@ import ./fakes { KnownSeeds }
 import ./game { Game }
 import ./layout { print_tokens }
 import ./model { model_haul }
-import ./samples { at, free_play, match_after, sample_game }
+import ./samples { at, free_play, sample_game, series_after }
 import ./scoring { Token }
 import ./seeds { Seeds }
 import ./series { Series }
@@ -50,7 +50,7 @@ test "each press gives a new table for the same game, and a reload shows the las
 
 test "a swap in game 3 leaves the scorecard and the earlier replays as they were" {
   set_time_limit(120s)
-  series = match_after(:four, [(12, 5), (3, 8)])
+  series = series_after(:four, [(12, 5), (3, 8)])
   tab = open_series(series)
   tab.click("Next game")
   before = saved_series(tab).game.tokens
@@ -70,7 +70,7 @@ test "a swap in game 3 leaves the scorecard and the earlier replays as they were
 }
 
 test "the second game of a pair has no swap" {
-  tab = open_series(match_after(:four, [(12, 5)]))
+  tab = open_series(series_after(:four, [(12, 5)]))
   tab.click("Next game")
   for _ in 0..2 {
     expect tab.is_visible("Blue’s shot") and not tab.is_visible("Swap table")

@@ -65,7 +65,7 @@ pub view Tabletop() {
         if play.victory is some(victory) and not playback.is_open {
           <Celebration
             winner={victory.winner}
-            headline={words.match_won(play.series, victory)}
+            headline={words.series_won(play.series, victory)}
             grounds={words.grounds(play.scorecard, victory)}
           />
         }

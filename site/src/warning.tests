@@ -1,13 +1,13 @@
 import test_tabs { css, role, wait }
 
 import ./driving { expect_to_fit, open_series, ring_quarter }
-import ./samples { match_after }
+import ./samples { series_after }
 
 with test_tabs
 
 test "with storage full, the warning, the verdict and Next game can all be seen at once" {
   set_time_limit(120s)
-  series = match_after(:two, [(5, 0)], last_shots: 9)
+  series = series_after(:two, [(5, 0)], last_shots: 9)
   tab = open_series(series)
   tab.set_storage_full(true)
   ring_quarter(tab, series.game, 9)
@@ -25,7 +25,7 @@ test "with storage full, the warning, the verdict and Next game can all be seen 
 }
 
 test "the warning goes once a save works, and one that's dismissed waits for a fresh failure" {
-  tab = open_series(match_after(:two, [(0, 0)], last_shots: 0))
+  tab = open_series(series_after(:two, [(0, 0)], last_shots: 0))
   for (is_full, button, warnings) in [
     (true, "Swap table", 1), (false, "Swap table", 0), (true, "Swap table", 1),
     (true, "Dismiss", 0), (true, "Swap table", 0), (false, "Swap table", 0),

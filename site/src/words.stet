@@ -29,7 +29,7 @@ pub fn game_won(series: Series, side: Side, margin: Int) -> Text {
   "{wins(series, side)} by {margin}"
 }
 
-pub fn match_won(series: Series, won: Victory) -> Text { "{wins(series, won.winner)} the match" }
+pub fn series_won(series: Series, won: Victory) -> Text { "{wins(series, won.winner)} the match" }
 
 fn wins(series: Series, side: Side) -> Text {
   verb = if is_solo_player(series, side) { "win" } else { "wins" }

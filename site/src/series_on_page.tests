@@ -3,7 +3,7 @@ import test_tabs { css, open_tab, wait }
 
 import ./computer { Level }
 import ./driving { caption, open_game, open_series, ring_quarter, saved_series }
-import ./samples { free_play, game_after, match_after, sample_game, sample_tokens, ten_places }
+import ./samples { free_play, game_after, sample_game, sample_tokens, series_after, ten_places }
 import ./scoring { Token }
 import ./series { Series }
 
@@ -14,7 +14,7 @@ test "a first visit gets two games" {
 }
 
 test "the second game of a pair has the same table, and Blue starts it" {
-  tab = open_series(match_after(:two, [(12, 5)]))
+  tab = open_series(series_after(:two, [(12, 5)]))
   before = tab.texts(css(".token"))
   expect caption(tab) == ["Red wins by 7", "Next game"] and tab.is_visible("Game 1 of 2")
   tab.click("Next game")
@@ -23,7 +23,7 @@ test "the second game of a pair has the same table, and Blue starts it" {
 }
 
 test "a match is won on points, and a rematch starts afresh" {
-  tab = open_series(match_after(:two, [(12, 5), (3, 8)]))
+  tab = open_series(series_after(:two, [(12, 5), (3, 8)]))
   expect caption(tab) == ["Red wins the match", "On points, 15 to 13", "Rematch"]
   expect tab.texts(css(".wins")) == ["1 win", "1 win"]
   tab.click("Rematch")
@@ -32,7 +32,7 @@ test "a match is won on points, and a rematch starts afresh" {
 }
 
 test "a match goes on while the other player could draw level" {
-  tab = open_series(match_after(:four, [(5, 1), (6, 1)]))
+  tab = open_series(series_after(:four, [(5, 1), (6, 1)]))
   expect caption(tab) == ["Red wins by 5", "Next game"]
   tab.click("Next game")
   expect tab.is_visible("Game 3 of 4") and tab.is_visible("Red’s shot")
@@ -40,7 +40,7 @@ test "a match goes on while the other player could draw level" {
 }
 
 test "a match that's won early has no more games, even after a reload" {
-  tab = open_series(match_after(:four, [(5, 1), (6, 1), (4, 4)]))
+  tab = open_series(series_after(:four, [(5, 1), (6, 1), (4, 4)]))
   for _ in 0..2 {
     expect caption(tab) == ["Red wins the match", "On wins, 2 to 0", "Rematch"]
     expect tab.is_visible("Game 3 of 4")
@@ -49,19 +49,19 @@ test "a match that's won early has no more games, even after a reload" {
 }
 
 test "more wins take the match from a higher total" {
-  tab = open_series(match_after(:four, [(1, 0), (2, 1), (0, 20), (3, 3)]))
+  tab = open_series(series_after(:four, [(1, 0), (2, 1), (0, 20), (3, 3)]))
   expect caption(tab) == ["Red wins the match", "On wins, 2 to 1", "Rematch"]
 }
 
 test "a level match grows by two games on a new table" {
-  tab = open_series(match_after(:two, [(7, 4), (-2, 1)]))
+  tab = open_series(series_after(:two, [(7, 4), (-2, 1)]))
   expect caption(tab) == ["Blue wins by 3", "All level, so two more games", "Next game"]
   tab.click("Next game")
   expect tab.is_visible("Game 3 of 4") and tab.count(css(".token")) == 24
 }
 
 test "a match of draws grows a second time" {
-  series = match_after(:two, List.filled(4, (5, 5)), last_shots: 9)
+  series = series_after(:two, List.filled(4, (5, 5)), last_shots: 9)
   tab = open_series(series)
   ring_quarter(tab, series.game, 9)
   wait(10s)
@@ -77,8 +77,8 @@ test "a match of draws grows a second time" {
 
 test "a match that has grown is played out, and its rematch has the chosen length" {
   scores = [(7, 4), (-2, 1), (0, 6), (9, 2)]
-  expect caption(open_series(match_after(:two, scores[..3]))) == ["Blue wins by 6", "Next game"]
-  tab = open_series(match_after(:two, scores))
+  expect caption(open_series(series_after(:two, scores[..3]))) == ["Blue wins by 6", "Next game"]
+  tab = open_series(series_after(:two, scores))
   expect caption(tab) == ["Red wins the match", "On points, 14 to 13", "Rematch"]
   expect tab.is_visible("Game 4 of 4")
   tab.click("Rematch")
@@ -86,7 +86,7 @@ test "a match that has grown is played out, and its rematch has the chosen lengt
 }
 
 test "a rematch keeps the opponent and the surface" {
-  tab = open_series(match_after(:four, [(0, 1), (-3, -2), (0, 4)], computer: Level.shark))
+  tab = open_series(series_after(:four, [(0, 1), (-3, -2), (0, 4)], computer: Level.shark))
   expect caption(tab) == ["Computer wins the match", "On wins, 3 to 0", "Rematch"]
   tab.click("Rematch")
   saved = saved_series(tab)
