@@ -51,6 +51,19 @@ h1 { font-size: 1.15rem }
 
 .middle { display: flex; flex-direction: column; grid-area: table; gap: 0.4rem }
 
+/* The line under the table is a caption or a replay's bar. This sheet names it inside :where, so
+   that caption.css and replay_bar.css always win. */
+:where(.room > footer) {
+  display: flex;
+  flex-wrap: wrap;
+  grid-area: caption;
+  gap: 0.25rem 2rem;
+  place-content: center;
+  align-items: center;
+}
+
+:where(.room > footer p) { margin: 0; line-height: 1.25 }
+
 dialog { width: 38rem; border-color: #ffffff24; background: var(--sheet); color: var(--paper) }
 dialog h2 { font: 700 1.4rem var(--font-heading) }
 
@@ -100,7 +113,7 @@ dialog h2 { font: 700 1.4rem var(--font-heading) }
       / 13rem minmax(0, 1fr);
   }
 
-  .tools button, .room > footer button { min-width: 2.25rem; min-height: 2.25rem; padding: 0 0.4rem; font-size: 0.85rem }
+  .tools button, :where(.room > footer button) { min-width: 2.25rem; min-height: 2.25rem; padding: 0 0.4rem; font-size: 0.85rem }
   .tools .icon { width: 2.25rem }
 }
 

@@ -2,11 +2,21 @@
 import ./keeping
 import ./play
 import ./scene
-import ./scorecard { Outcome }
+import ./scorecard { Length, Outcome }
 import ./words
 
+// The class that lays the line out, which goes by the buttons that it has.
+table layout(can_swap: Bool, can_go_on: Bool, length: Length) -> Literal {
+  true  | _     | _     => "with-swap"
+  false | false | _     => "words-only"
+  false | true  | :free => "two-buttons"
+  false | true  | _     => "one-button"
+}
+
 pub view Caption() {
-  <footer class.one-line={play.series.length != :free} class.swappable={play.can_swap_table}>
+  live can_go_on = play.phase is :finished and keeping.standing == :current
+
+  <footer class={layout(play.can_swap_table, @can_go_on, play.series.length)}>
     <p role="status">
       if keeping.standing == :behind {
         <strong>"This match can’t go on"</strong>
@@ -31,7 +41,7 @@ pub view Caption() {
       }
     </p>
     if play.can_swap_table { <button on.click={play.swap_table()}>"Swap table"</button> }
-    if play.phase is :finished and keeping.standing == :current { <WhatNext/> }
+    if @can_go_on { <WhatNext/> }
   </footer>
 }
 

@@ -1,14 +1,5 @@
-footer {
-  display: flex;
-  flex-wrap: wrap;
-  grid-area: caption;
-  gap: 0.25rem 2rem;
-  place-content: center;
-  align-items: center;
-}
-
 /* Its width doesn't follow its words, so the buttons stay put from one step to the next. */
-p { display: flex; gap: 0 0.5rem; align-items: center; justify-content: center; width: 27rem; margin: 0; line-height: 1.25 }
+p { display: flex; gap: 0 0.5rem; align-items: center; justify-content: center; width: 27rem }
 b { padding: 0.1rem 0.5rem; border-radius: 1rem; background: var(--replay); color: var(--ink); font-size: 0.85rem }
 strong { color: var(--side-light, var(--replay)); font: 700 1.2rem / 1.25 var(--font-heading) }
 
@@ -25,5 +16,5 @@ strong { color: var(--side-light, var(--replay)); font: 700 1.2rem / 1.25 var(--
 @media (height < 32rem) and (orientation: landscape) {
   p { flex-direction: column }
   .row { width: 100% }
-  .step { flex: 1 }
+  .step { flex: 1; min-width: 2.25rem }
 }
