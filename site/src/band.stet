@@ -86,34 +86,6 @@ spec fn is_way_out(way: Direction, point: Point, pegs: [Point]) -> Bool {
     and every peg in pegs { way.x * (peg.x - point.x) + way.y * (peg.y - point.y) <= 0 }
 }
 
-// One side of a straight line, with the line. Every convex shape is an overlap of these.
-pub spec data HalfPlane { per_x: Int, per_y: Int, least: Int }
-
-pub spec fn covers(half: HalfPlane, point: Point) -> Bool {
-  half.per_x * point.x + half.per_y * point.y >= half.least
-}
-
-// Whatever convex shape holds the pegs also holds all that the band encloses.
-pub proof fn is_smallest(band: Band, half: HalfPlane, point: Point) {
-  require every peg in band.pegs { covers(half, peg) }
-  claim if band.encloses(point) { covers(half, point) }
-
-  if band.encloses(point) and not covers(half, point) {
-    never_comes_round(band, half, point, band.edges.size - 1)
-  }
-}
-
-// The band encloses all that's inside a triangle of its pegs.
-pub proof fn misses_nothing(band: Band, a: Point, b: Point, c: Point, point: Point) {
-  require band.pegs.has(a) and band.pegs.has(b) and band.pegs.has(c)
-  require turn(a, b, point) > 0 and turn(b, c, point) > 0 and turn(c, a, point) > 0
-  claim band.encloses(point)
-
-  prove every edge in band.edges { turn(edge.from, edge.to, point) > 0 } by {
-    triangle_is_inside(edge, a, b, c, point)
-  }
-}
-
 pub proof fn needs_three_pegs(band: Band, point: Point) {
   claim if band.pegs.size < 3 { not band.encloses(point) }
 }

@@ -32,33 +32,32 @@ spec fn is_passed_over(peg: Point, next: Point, corner: Point, heading: Heading)
   turn(corner, next, peg) > 0 or (turn(corner, next, peg) == 0 and not is_ahead(peg, next, heading))
 }
 
-// How much farther into the half-plane the point is than the eye.
-spec fn depth(half: HalfPlane, eye: Point, point: Point) -> Int {
-  half.per_x * (point.x - eye.x) + half.per_y * (point.y - eye.y)
+// How far in front of the eye the point is, when the eye is facing this way.
+spec fn depth(way: Direction, eye: Point, point: Point) -> Int {
+  way.x * (point.x - eye.x) + way.y * (point.y - eye.y)
 }
 
-// A half-plane in which depth is the same as progress.
-spec fn facing(heading: Heading) -> HalfPlane {
-  HalfPlane {
-    per_x: progress(Point { x: 1, y: 0 }, heading),
-    per_y: progress(Point { x: 0, y: 1 }, heading),
-    least: 0,
+// The direction in which depth is the same as progress.
+spec fn facing(heading: Heading) -> Direction {
+  Direction {
+    x: progress(Point { x: 1, y: 0 }, heading),
+    y: progress(Point { x: 0, y: 1 }, heading),
   }
 }
 
 // Among points that are all in front of the eye, being clockwise of another is transitive.
-proof fn clockwise_is_transitive(half: HalfPlane, eye: Point, a: Point, b: Point, c: Point) {
-  require depth(half, eye, a) > 0 and depth(half, eye, b) > 0 and depth(half, eye, c) > 0
+proof fn clockwise_is_transitive(way: Direction, eye: Point, a: Point, b: Point, c: Point) {
+  require depth(way, eye, a) > 0 and depth(way, eye, b) > 0 and depth(way, eye, c) > 0
   require turn(eye, a, b) >= 0 and turn(eye, b, c) >= 0
   claim turn(eye, a, c) >= 0
   claim if turn(eye, a, b) > 0 or turn(eye, b, c) > 0 { turn(eye, a, c) > 0 }
 
-  turns_balance(half, eye, a, b, c)
+  turns_balance(way, eye, a, b, c)
 }
 
-proof fn turns_balance(half: HalfPlane, eye: Point, a: Point, b: Point, c: Point) {
-  claim depth(half, eye, b) * turn(eye, a, c)
-    == depth(half, eye, c) * turn(eye, a, b) + depth(half, eye, a) * turn(eye, b, c)
+proof fn turns_balance(way: Direction, eye: Point, a: Point, b: Point, c: Point) {
+  claim depth(way, eye, b) * turn(eye, a, c)
+    == depth(way, eye, c) * turn(eye, a, b) + depth(way, eye, a) * turn(eye, b, c)
 }
 
 proof fn overtakes(peg: Point, best: Point, seen: [Point], corner: Point, heading: Heading) {
@@ -105,7 +104,7 @@ proof fn has_no_way_out(band: Band, eye: Point) {
   require band.encloses(eye)
   claim every way: Direction { not is_way_out(way, eye, band.pegs) } by {
     if is_way_out(way, eye, band.pegs) {
-      behind = HalfPlane { per_x: -way.x, per_y: -way.y, least: 0 }
+      behind = Direction { x: -way.x, y: -way.y }
       prove every i, edge in band.edges { depth(behind, eye, edge.from) > 0 } by {
         before = band.edges[if i == 0 { band.edges.size - 1 } else { i - 1 }]
         is_not_level(behind, eye, before.from, edge.from, edge.to)
@@ -117,17 +116,17 @@ proof fn has_no_way_out(band: Band, eye: Point) {
 }
 
 // A corner that's level with the eye would have one of its neighbors on each side of that line.
-proof fn is_not_level(half: HalfPlane, eye: Point, before: Point, corner: Point, after: Point) {
-  require half.per_x != 0 or half.per_y != 0
-  require depth(half, eye, before) >= 0 and depth(half, eye, after) >= 0
+proof fn is_not_level(way: Direction, eye: Point, before: Point, corner: Point, after: Point) {
+  require way.x != 0 or way.y != 0
+  require depth(way, eye, before) >= 0 and depth(way, eye, after) >= 0
   require turn(eye, before, corner) > 0 and turn(eye, corner, after) > 0
-  claim depth(half, eye, corner) != 0
+  claim depth(way, eye, corner) != 0
 
-  turns_balance(half, eye, before, corner, after)
-  prove half.per_x * turn(eye, corner, after)
-    == depth(half, eye, corner) * (after.y - eye.y) - depth(half, eye, after) * (corner.y - eye.y)
-  prove half.per_y * turn(eye, corner, after)
-    == depth(half, eye, after) * (corner.x - eye.x) - depth(half, eye, corner) * (after.x - eye.x)
+  turns_balance(way, eye, before, corner, after)
+  prove way.x * turn(eye, corner, after)
+    == depth(way, eye, corner) * (after.y - eye.y) - depth(way, eye, after) * (corner.y - eye.y)
+  prove way.y * turn(eye, corner, after)
+    == depth(way, eye, after) * (corner.x - eye.x) - depth(way, eye, corner) * (after.x - eye.x)
 }
 
 // The way out is straight across an edge that the point isn't inside. If there are no edges, it's
@@ -136,7 +135,7 @@ proof fn has_way_out(band: Band, point: Point) {
   require not band.encloses(point)
   claim not is_surrounded(point, band.pegs)
 
-  way = if band.edges.first_where(edge => inset(edge, point) <= 0) is some(edge) {
+  way = if band.edges.first_where(edge => turn(edge.from, edge.to, point) <= 0) is some(edge) {
     Direction { x: edge.to.y - edge.from.y, y: edge.from.x - edge.to.x }
   } else if band.pegs.first() is some(peg) and point.x < peg.x {
     Direction { x: -1, y: 0 }
@@ -149,44 +148,13 @@ proof fn has_way_out(band: Band, point: Point) {
 
 // If all the corners were in front of the eye, each would be further clockwise than the first, so
 // the band could never get back to where it began.
-proof fn never_comes_round(band: Band, half: HalfPlane, eye: Point, i: Int) {
+proof fn never_comes_round(band: Band, way: Direction, eye: Point, i: Int) {
   require 0 <= i < band.edges.size and band.encloses(eye)
-  require every edge in band.edges { depth(half, eye, edge.from) > 0 }
+  require every edge in band.edges { depth(way, eye, edge.from) > 0 }
   claim turn(eye, band.edges[0].from, band.edges[i].to) > 0
 
   if i > 0 {
-    never_comes_round(band, half, eye, i - 1)
-    clockwise_is_transitive(half, eye, band.edges[0].from, band.edges[i].from, band.edges[i].to)
+    never_comes_round(band, way, eye, i - 1)
+    clockwise_is_transitive(way, eye, band.edges[0].from, band.edges[i].from, band.edges[i].to)
   }
-}
-
-// The point is a weighted average of the triangle's corners, which can't all be on the edge's line.
-proof fn triangle_is_inside(edge: Edge, a: Point, b: Point, c: Point, point: Point) {
-  require edge.from != edge.to
-  require turn(a, b, point) > 0 and turn(b, c, point) > 0 and turn(c, a, point) > 0
-  require inset(edge, a) >= 0 and inset(edge, b) >= 0 and inset(edge, c) >= 0
-  claim inset(edge, point) > 0
-
-  prove turn(a, b, c) * inset(edge, point)
-    == turn(b, c, point) * inset(edge, a)
-      + turn(c, a, point) * inset(edge, b)
-      + turn(a, b, point) * inset(edge, c)
-
-  line_is_flat(edge, a, b, c)
-}
-
-spec fn inset(edge: Edge, point: Point) -> Int { turn(edge.from, edge.to, point) }
-
-proof fn line_is_flat(edge: Edge, a: Point, b: Point, c: Point) {
-  require edge.from != edge.to
-  claim if inset(edge, a) == 0 and inset(edge, b) == 0 and inset(edge, c) == 0 {
-    turn(a, b, c) == 0
-  }
-
-  prove turn(a, b, c) * (edge.to.x - edge.from.x)
-    == (b.x - a.x) * (inset(edge, c) - inset(edge, a))
-      - (c.x - a.x) * (inset(edge, b) - inset(edge, a))
-  prove turn(a, b, c) * (edge.to.y - edge.from.y)
-    == (b.y - a.y) * (inset(edge, c) - inset(edge, a))
-      - (c.y - a.y) * (inset(edge, b) - inset(edge, a))
 }
