@@ -59,6 +59,7 @@ fn rewound(game: Game, shots: Size) -> Game? {
 
   var earlier: Game? = Game(game.tokens, game.first)
   for i, shot in game.shots[..shots] {
+    // The shots so far have led to the table as it stood then.
     invariant earlier == as_it_stood(game, i)
 
     if earlier is some(before) { earlier = after(before, shot).map(((next, _)) => next) }
